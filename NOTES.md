@@ -1,0 +1,20 @@
+# Notes
+
+## Open questions
+SPEC.md is silent on these, so each has an answer that the owner may want to change.
+
+- **Is the blank after a short line a space?** No. Only the single space between two words carries
+  water, and the ragged margin soaks it up. Otherwise every drop could run down the right-hand side.
+- **Which way does water go at a fork?** Left.
+- **Is the stated number of changes a limit or a target?** A limit. It counts the words that differ
+  from the opening paragraph, so trying a word and putting the old one back costs nothing.
+- **May a bank word go anywhere?** Only in place of a word of its own kind, such as a creature for a
+  creature, so that the paragraph always reads as English. It can be in one place at a time.
+
+## What must always hold
+1. Water moves only through spaces, one line at a time, directly or diagonally down.
+2. Water always follows the same rule: straight down if it can, else left, else right.
+3. Doubled spaces never carry water, and wrapping never loses, splits or reorders a word.
+4. No word gets into the paragraph unless it's from the level's bank.
+5. I win exactly when every flower is watered and the inkwell is dry.
+6. Every level can be solved within its stated number of word changes.
