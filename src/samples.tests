@@ -1,5 +1,6 @@
 // A level that's small enough to work out by hand.
 import ./garden { Garden }
+import ./level { Level }
 import ./puzzle { BankWord, Puzzle, Slot, Wording }
 
 // The slots that can be changed.
@@ -45,4 +46,8 @@ pub fn wording_of(changes: [(Size, Size)]) -> Wording {
   var wording = sample_puzzle().opening()
   for (slot, choice) in changes { wording[slot] = choice }
   wording
+}
+
+pub fn sample_level() -> Level {
+  Level.checked(sample_puzzle(), wording_of([(shy, plump)])) else panic("plump wins")
 }

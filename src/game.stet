@@ -1,0 +1,76 @@
+// One level, as the player has reworded it so far.
+import ./level { Level }
+import ./puzzle { Wording }
+
+pub type Game {
+  pub readonly level: Level,
+  pub readonly wording: Wording,
+  // The wordings that undo goes back through, oldest first.
+  past: List<Wording>,
+}
+  // Whatever the player does, her paragraph keeps to the bank and to the stated number of changes.
+  claim @level.puzzle.is_fair(@wording)
+  claim every earlier in @past { @level.puzzle.is_fair(earlier) }
+
+pub type Refusal = does_not_fit | no_changes_left | none_free
+
+pub fn Game.new(take level: Level) -> Game {
+  wording = level.puzzle.opening()
+  Game { level, wording, past: [] }
+}
+
+pub fn Game.lines(self) -> List<Text> { @level.puzzle.lines(@wording) }
+
+pub fn Game.is_won(self) -> Bool { @level.puzzle.is_won_by(@wording) }
+
+pub fn Game.changes_left(self) -> Size { @level.puzzle.max_changes - puzzle.change_count(@wording) }
+
+// Moves on to a new wording, in a way that can be undone.
+fn Game.adopt(edit self, take wording: Wording) {
+  proved require @level.puzzle.is_fair(wording)
+
+  if wording != @wording { @past.push(replace(edit @wording, wording)) }
+}
+
+// Puts a bank word in a slot. If the word was in another slot, that one gets its opening word back.
+pub fn Game.place(edit self, slot: Size, choice: Size) {
+  claim if succeeds { @wording[slot] == choice } else { identical(self, old self) }
+
+  // A word that fits is never refused while there's a change to spend on it.
+  claim if (old self).level.puzzle.fits(slot, choice) and (old self).changes_left() > 0 { succeeds }
+
+  if not @level.puzzle.fits(slot, choice) { fail Refusal.does_not_fit }
+  var wording = @wording
+  if wording.find(choice) is some(elsewhere) { wording[elsewhere] = none }
+  wording[slot] = choice
+  if puzzle.change_count(wording) > @level.puzzle.max_changes { fail Refusal.no_changes_left }
+  @adopt(wording)
+}
+
+// Gives a slot its opening word back, which refunds the change.
+pub fn Game.restore(edit self, slot: Size) {
+  require slot < @wording.size
+
+  var wording = @wording
+  wording[slot] = none
+  @adopt(wording)
+}
+
+// Tries the bank's next free word that fits the slot. After the last comes the opening word.
+pub fn Game.cycle(edit self, slot: Size) {
+  require slot < @wording.size
+
+  first = if @wording[slot] is some(current) { current + 1 } else { 0 }
+  for choice in first..@level.puzzle.bank.size {
+    if @level.puzzle.fits(slot, choice) and not @wording.has(choice) { return @place(slot, choice) }
+  }
+
+  if @wording[slot] is none { fail Refusal.none_free }
+  @restore(slot)
+}
+
+pub fn Game.restart(edit self) { @adopt(@level.puzzle.opening()) }
+
+pub fn Game.undo(edit self) {
+  if @past.pop() is some(earlier) { @wording = earlier }
+}
