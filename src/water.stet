@@ -74,3 +74,14 @@ pub fn fall(lines: [Text], entry: Size) -> Trickle {
 
   Trickle { columns, landing: column }
 }
+
+// Returns whether the drop ever had a space on both sides below it, as around the word "a".
+pub fn Trickle.meets_fork(self, lines: [Text]) -> Bool {
+  for row in 0..@columns.size - 1 {
+    if is_gap(lines[row], @columns[row] - 1) and is_gap(lines[row], @columns[row] + 1) {
+      return true
+    }
+  }
+
+  false
+}

@@ -18,3 +18,9 @@ test "the margins carry nothing" {
 }
 
 expect fall([], 7) == Trickle { columns: [7], landing: 7 }
+
+test "only a drop that lands on a one-letter word meets a fork" {
+  lines: List<Text> = ["on a leaf"]
+  entry = each(0..9)
+  expect fall(lines, entry).meets_fork(lines) == (entry == 3)
+}
