@@ -3,13 +3,7 @@ import ./garden { Garden }
 import ./typeset { Word }
 
 // A word can only give way to another of its kind, which keeps the paragraph readable.
-pub table Kind | title: Str {
-  quality      | "qualities"
-  creature     | "creatures"
-  thing        | "things"
-  deed         | "deeds"
-  manner       | "manners"
-}
+pub type Kind = quality | creature | thing | deed | manner
 
 // A word of the opening paragraph. One that has no kind can't be changed.
 pub data Slot { word: Word, punctuation: Text = "", kind: Kind? = none }
@@ -35,6 +29,16 @@ pub fn Puzzle.opening(self) -> Wording { List.filled(@slots.size, none) }
 // Returns whether the bank has this word, and it's of the slot's kind.
 pub fn Puzzle.fits(self, slot: Size, choice: Size) -> Bool {
   slot < @slots.size and choice < @bank.size and @slots[slot].kind == @bank[choice].kind
+}
+
+// Returns the slots that some word of the bank fits, in reading order.
+pub fn Puzzle.open_slots(self) -> List<Size> {
+  var open = List<Size>()
+  for at, slot in @slots {
+    if @bank.any(entry => slot.kind == entry.kind) { open.push(at) }
+  }
+
+  open
 }
 
 // The rules for rewording: only bank words, each of the right kind and in one place, and no more of
