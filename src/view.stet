@@ -4,6 +4,7 @@ import extra/tui { Frame, Key }
 import ./app { App }
 import ./cursor { Direction }
 import ./game { Game, Refusal }
+import ./garden
 import ./palette
 import ./scene
 
@@ -11,6 +12,7 @@ const columns = 78
 const rows = 22
 const body_row = 2
 const side_column = scene.columns + 3
+const beat_time = 125ms
 
 const arrows: List<(Key, Direction)> = [
   (:left, :left),
@@ -22,12 +24,16 @@ const arrows: List<(Key, Direction)> = [
 // This runs again after every key or timer, so it changes the state only inside a handler.
 pub fn show(edit app: App) {
   handle_keys(edit app)
+
+  // The timer's only job is to make the view run again.
+  _ = ui.every("rain", beat_time)
+  beat = ui.elapsed().ms() / beat_time.ms()
   ui.canvas((edit frame) => {
     if frame.columns < columns or frame.rows < rows {
       frame.put(0, 0, "The window is too small.", palette.plain)
       frame.put(0, 1, "It needs {columns} by {rows}.", palette.plain)
     } else {
-      frame.put_frame((frame.columns - columns) / 2, (frame.rows - rows) / 2, draw(app))
+      frame.put_frame((frame.columns - columns) / 2, (frame.rows - rows) / 2, draw(app, beat))
     }
   })
 }
@@ -48,10 +54,10 @@ fn handle_keys(edit app: App) {
   if ui.is_pressed(:char('q')) { ui.quit() }
 }
 
-fn draw(app: App) -> Frame {
+fn draw(app: App, beat: Int) -> Frame {
   var frame = Frame.new((columns, rows))
   frame.put(0, 0, "Rain Through the Paragraph", palette.strong)
-  page = scene.draw(app.game, app.selected)
+  page = scene.draw(app.game, app.selected, beat)
   frame.put_frame((scene.columns - page.columns) / 2, body_row, page)
   frame.put_frame(side_column, body_row, draw_bank(app.game, app.selected))
   draw_status(edit frame, app)
@@ -115,5 +121,20 @@ fn draw_status(edit frame: Frame, app: App) {
     frame.put(0, row, "Every flower is watered, and the ink is dry!", palette.good)
   } else if app.refusal is some(refusal) {
     frame.put(0, row, explain(refusal), palette.bad)
+  } else {
+    frame.put(0, row, progress(app.game), palette.plain)
   }
+}
+
+fn progress(game: Game) -> Text {
+  planted = game.level.puzzle.garden
+  rain = garden.landings(game.lines(), planted.clouds)
+  watered = planted.flowers.count(flower => garden.is_wet(flower, rain))
+  ink = if garden.is_wet(planted.inkwell, rain) {
+    "Rain is getting in the ink!"
+  } else {
+    "The ink is dry."
+  }
+
+  "Flowers watered: {watered} of {planted.flowers.size}. {ink}"
 }

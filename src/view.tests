@@ -50,3 +50,16 @@ test "a screen of any size can be drawn" (width: u8, height: u8) {
   screen = render(edit session, edit app).text()
   expect screen.contains("Word bank") == (width >= 78 and height >= 22)
 }
+
+test "the status says why a paragraph hasn't won" {
+  expect screen_after("").contains("Flowers watered: 0 of 1. Rain is getting in the ink!")
+  expect screen_after("{right}2").contains("Flowers watered: 1 of 1. Rain is getting in the ink!")
+}
+
+test "the rain keeps falling with no keys pressed" {
+  var app = App.new(sample_level()), session = ui.Session.new((80, 24))
+  before = render(edit session, edit app).text()
+  expect session.next_timeout() == beat_time
+  session.advance(beat_time)
+  expect render(edit session, edit app).text() != before
+}
