@@ -1,11 +1,18 @@
 // The state of the interface, and what the player can do to it. It knows nothing of the screen.
+import ./book
 import ./cursor { Direction }
 import ./game { Game, Refusal }
 import ./level { Level }
 import ./typeset
 
 pub type App {
+  seed: u64,
+  pub readonly page: Size = 0,
   pub readonly game: Game,
+  // The other pages that have been opened, as they were left.
+  shelved: Map<Size, Game> = Map(),
+  // The pages that have ever been won, even if they were restarted since.
+  pub readonly solved: Set<Size> = Set(),
   // The slot that the next edit applies to.
   pub readonly selected: Size,
   // Why the last edit was refused.
@@ -14,9 +21,35 @@ pub type App {
 
 pub type Edit = place(Size) | cycle | restore
 
-pub fn App.new(take level: Level) -> App {
-  selected = level.puzzle.open_slots().first() else panic("a level has a word to change")
-  App { game: Game.new(level), selected }
+pub fn App.new(seed: u64) -> App { App.starting_with(book.level(0, seed), seed) }
+
+pub fn App.starting_with(take first: Level, seed: u64) -> App {
+  selected = first_open_slot(first)
+  App { seed, game: Game.new(first), selected }
+}
+
+fn first_open_slot(level: Level) -> Size {
+  level.puzzle.open_slots().first() else panic("a level has a word to change")
+}
+
+pub fn App.is_finished(self) -> Bool { @solved.size == book.recipes.size }
+
+// Goes forward or back by some pages, round the ends of the book. A page is built when it's first
+// opened, since the later ones take a moment.
+pub fn App.turn(edit self, pages: Int) {
+  @shelved[@page] = @game
+  @page = (@page + pages).floor_mod(book.recipes.size)
+  @game = @shelved.swap_remove(@page) else Game.new(book.level(@page, @seed))
+  @selected = first_open_slot(@game.level)
+  @refusal = none
+}
+
+// After a win, goes on to the next page that hasn't been solved.
+pub fn App.go_on(edit self) {
+  if not @game.is_won() { return }
+  for pages in 1..book.recipes.size {
+    if not @solved.has((@page + pages) % book.recipes.size) { return @turn(pages) }
+  }
 }
 
 pub fn App.move(edit self, direction: Direction) {
@@ -34,6 +67,8 @@ pub fn App.reword(edit self, change: Edit) {
     :cycle => @game.cycle(@selected) catch refusal { @refusal = refusal }
     :restore => @game.restore(@selected)
   }
+
+  if @game.is_won() { @solved.add(@page) }
 }
 
 pub fn App.undo(edit self) {

@@ -7,11 +7,14 @@ import screen_io { ScreenIo }
 import terminal
 import extra/term_ui as ui
 import ./app { App }
-import ./book
 import ./view
 
 // Reword a paragraph so that rain trickles through its spaces to the flowers.
-data Options is cli.Cli {}
+data Options {
+  seed: u64 = 1,  // each number gives a different set of puzzles
+}
+
+Options is cli.Cli { seed as "--seed N" }
 
 // How long the program has to finish after a signal such as SIGTERM.
 const time_to_stop = 5s
@@ -32,8 +35,8 @@ fn run_on_screen(edit app: App) -> ui.Ending {
 }
 
 fn main() -> u8 {
-  _ = cli.read<Options>("rain") catch e { return cli.report(e) }
-  var app = App.new(book.level(0, 1))
+  options = cli.read<Options>("rain") catch e { return cli.report(e) }
+  var app = App.new(options.seed)
   ending = run_on_screen(edit app) catch e {
     return io.report(1, "rain: can't use the terminal: {e}")
   }

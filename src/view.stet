@@ -1,7 +1,8 @@
 // What the screen shows, and what each key does.
 import extra/term_ui as ui
-import extra/tui { Frame, Key }
+import extra/tui { Frame, Key, Style }
 import ./app { App }
+import ./book
 import ./cursor { Direction }
 import ./game { Game, Refusal }
 import ./garden
@@ -51,12 +52,15 @@ fn handle_keys(edit app: App) {
   if ui.is_pressed(:backspace) or ui.is_pressed(:char('0')) { app.reword(:restore) }
   if ui.is_pressed(:char('u')) { app.undo() }
   if ui.is_pressed(:char('r')) { app.restart() }
+  if ui.is_pressed(:enter) { app.go_on() }
+  if ui.is_pressed(:char('n')) { app.turn(1) }
+  if ui.is_pressed(:char('p')) { app.turn(-1) }
   if ui.is_pressed(:char('q')) { ui.quit() }
 }
 
 fn draw(app: App, beat: Int) -> Frame {
   var frame = Frame.new((columns, rows))
-  frame.put(0, 0, "Rain Through the Paragraph", palette.strong)
+  draw_heading(edit frame, app)
   page = scene.draw(app.game, app.selected, beat)
   frame.put_frame((scene.columns - page.columns) / 2, body_row, page)
   frame.put_frame(side_column, body_row, draw_bank(app.game, app.selected))
@@ -67,8 +71,17 @@ fn draw(app: App, beat: Int) -> Frame {
     "arrows choose a word   1-9 swap it   space try the next   0 put it back",
     palette.faint,
   )
-  frame.put(0, rows - 1, "u undo   r restart   q quit", palette.faint)
+  frame.put(0, rows - 1, "u undo   r restart   n/p turn the page   q quit", palette.faint)
   frame
+}
+
+// There's a mark for each page, which is a star once it's solved.
+fn draw_heading(edit frame: Frame, app: App) {
+  frame.put(0, 0, "Page {app.page + 1}: {book.recipes[app.page].title}", palette.strong)
+  for page in 0..book.recipes.size {
+    (mark, style) = if app.solved.has(page) { ("*", palette.good) } else { ("·", palette.plain) }
+    frame.put(side_column + 2 * page, 0, mark, Style { ..style, reverse: page == app.page })
+  }
 }
 
 // Each word that fits the selected slot shows how many letters it would add.
@@ -118,7 +131,13 @@ table explain(refusal: Refusal) -> Str {
 fn draw_status(edit frame: Frame, app: App) {
   row = body_row + scene.rows
   if app.game.is_won() {
-    frame.put(0, row, "Every flower is watered, and the ink is dry!", palette.good)
+    next = if app.is_finished() {
+      "That's the whole book. The End."
+    } else {
+      "Press Enter to go on."
+    }
+
+    frame.put(0, row, "Every flower is watered, and the ink is dry! {next}", palette.good)
   } else if app.refusal is some(refusal) {
     frame.put(0, row, explain(refusal), palette.bad)
   } else {

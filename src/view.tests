@@ -10,7 +10,7 @@ fn render(edit session: ui.Session, edit app: App) -> Frame {
 
 // Returns the sample level's screen after these keys are typed.
 fn screen_after(keys: Str) -> Text {
-  var app = App.new(sample_level()), session = ui.Session.new((80, 24))
+  var app = App.starting_with(sample_level(), 1), session = ui.Session.new((80, 24))
   session.send_keys(keys)
   render(edit session, edit app).text()
 }
@@ -42,11 +42,12 @@ test "typing letters or spaces of one's own changes nothing" {
 test "a win is announced, and further swaps can't spoil it" {
   expect screen_after("1").contains("Every flower is watered")
   expect screen_after("1 0") == screen_after("1")
-  expect screen_after("1r") == screen_after("")
+  expect screen_after("1r").lines()[2..] == screen_after("").lines()[2..]  // Below the heading.
 }
 
 test "a screen of any size can be drawn" (width: u8, height: u8) {
-  var app = App.new(sample_level()), session = ui.Session.new((Int(width), Int(height)))
+  var app = App.starting_with(sample_level(), 1)
+  var session = ui.Session.new((Int(width), Int(height)))
   screen = render(edit session, edit app).text()
   expect screen.contains("Word bank") == (width >= 78 and height >= 22)
 }
@@ -57,9 +58,20 @@ test "the status says why a paragraph hasn't won" {
 }
 
 test "the rain keeps falling with no keys pressed" {
-  var app = App.new(sample_level()), session = ui.Session.new((80, 24))
+  var app = App.starting_with(sample_level(), 1), session = ui.Session.new((80, 24))
   before = render(edit session, edit app).text()
   expect session.next_timeout() == beat_time
   session.advance(beat_time)
   expect render(edit session, edit app).text() != before
+}
+
+test "Enter goes on only after a win, and a page is found as it was left" {
+  expect screen_after("\r") == screen_after("")
+  expect screen_after("1\r").contains("Page 2: The Fork")
+  expect screen_after("{right}2np{right}") == screen_after("{right}2")
+  expect screen_after("p").contains("Page 12: Clearing") and screen_after("pn") == screen_after("")
+}
+
+test "a page keeps its star after a restart" {
+  expect screen_after("1r").lines()[1].contains("* · ·")
 }
