@@ -15,9 +15,12 @@ pub type App {
   pub readonly solved: Set<Size> = Set(),
   // The slot that the next edit applies to.
   pub readonly selected: Size,
-  // Why the last edit was refused.
-  pub readonly refusal: Refusal? = none,
+  // What to tell the player, until she does something else.
+  pub readonly notice: Notice? = none,
 }
+
+// Both hints are about the selected word. A nudge says that it's wrong, and an answer what's right.
+pub type Notice = refused(Refusal) | nudge | answer
 
 pub type Edit = place(Size) | cycle | restore
 
@@ -41,7 +44,7 @@ pub fn App.turn(edit self, pages: Int) {
   @page = (@page + pages).floor_mod(book.recipes.size)
   @game = @shelved.swap_remove(@page) else Game.new(book.level(@page, @seed))
   @selected = first_open_slot(@game.level)
-  @refusal = none
+  @notice = none
 }
 
 // After a win, goes on to the next page that hasn't been solved.
@@ -53,30 +56,37 @@ pub fn App.go_on(edit self) {
 }
 
 pub fn App.move(edit self, direction: Direction) {
-  @refusal = none
+  @notice = none
   stops = @game.level.puzzle.open_slots()
   @selected = cursor.move(stops, typeset.spans(@game.lines()), @selected, direction)
 }
 
 // A paragraph that has won is left alone, so that one key too many can't spoil it.
 pub fn App.reword(edit self, change: Edit) {
-  @refusal = none
+  @notice = none
   if @game.is_won() { return }
   match change {
-    :place(choice) => @game.place(@selected, choice) catch refusal { @refusal = refusal }
-    :cycle => @game.cycle(@selected) catch refusal { @refusal = refusal }
+    :place(choice) => @game.place(@selected, choice) catch refusal { @notice = :refused(refusal) }
+    :cycle => @game.cycle(@selected) catch refusal { @notice = :refused(refusal) }
     :restore => @game.restore(@selected)
   }
 
   if @game.is_won() { @solved.add(@page) }
 }
 
+// The first hint selects a word to change, and a second one says what to put there.
+pub fn App.hint(edit self) {
+  if @game.is_won() { return }
+  @selected = @game.slot_to_mend() else panic("the hidden paragraph wins")
+  @notice = if @notice is some(:nudge | :answer) { :answer } else { :nudge }
+}
+
 pub fn App.undo(edit self) {
-  @refusal = none
+  @notice = none
   @game.undo()
 }
 
 pub fn App.restart(edit self) {
-  @refusal = none
+  @notice = none
   @game.restart()
 }

@@ -74,3 +74,10 @@ pub fn Game.restart(edit self) { @adopt(@level.puzzle.opening()) }
 pub fn Game.undo(edit self) {
   if @past.pop() is some(earlier) { @wording = earlier }
 }
+
+// Returns a slot whose word differs from the hidden paragraph's, or none if there isn't one. A
+// change that was wasted comes first, so that there's always one to spend on the others.
+pub fn Game.slot_to_mend(self) -> Size? {
+  wrong = @level.puzzle.open_slots().filter(slot => @wording[slot] != @level.solution[slot])
+  wrong.first_where(slot => @level.solution[slot] is none) else wrong.first()
+}

@@ -1,7 +1,7 @@
 // What the screen shows, and what each key does.
 import extra/term_ui as ui
 import extra/tui { Frame, Key, Style }
-import ./app { App }
+import ./app { App, Notice }
 import ./book
 import ./cursor { Direction }
 import ./game { Game, Refusal }
@@ -50,6 +50,7 @@ fn handle_keys(edit app: App) {
 
   if ui.is_pressed(:char(' ')) { app.reword(:cycle) }
   if ui.is_pressed(:backspace) or ui.is_pressed(:char('0')) { app.reword(:restore) }
+  if ui.is_pressed(:char('h')) { app.hint() }
   if ui.is_pressed(:char('u')) { app.undo() }
   if ui.is_pressed(:char('r')) { app.restart() }
   if ui.is_pressed(:enter) { app.go_on() }
@@ -71,7 +72,7 @@ fn draw(app: App, beat: Int) -> Frame {
     "arrows choose a word   1-9 swap it   space try the next   0 put it back",
     palette.faint,
   )
-  frame.put(0, rows - 1, "u undo   r restart   n/p turn the page   q quit", palette.faint)
+  frame.put(0, rows - 1, "u undo   r restart   h hint   n/p turn the page   q quit", palette.faint)
   frame
 }
 
@@ -128,6 +129,19 @@ table explain(refusal: Refusal) -> Str {
   :none_free       => "Every word of this kind is in use. Press its number to move it here."
 }
 
+fn describe(notice: Notice, game: Game, selected: Size) -> Text {
+  level = game.level
+  current = level.puzzle.word_at(game.wording, selected)
+  match notice {
+    :refused(refusal) => explain(refusal)
+    :nudge => "The hidden paragraph doesn't have \"{current}\" here. Press h for more."
+    :answer => {
+      key = if level.solution[selected] is some(choice) { choice + 1 } else { 0 }
+      "Press {key} for \"{level.puzzle.word_at(level.solution, selected)}\"."
+    }
+  }
+}
+
 fn draw_status(edit frame: Frame, app: App) {
   row = body_row + scene.rows
   if app.game.is_won() {
@@ -138,8 +152,9 @@ fn draw_status(edit frame: Frame, app: App) {
     }
 
     frame.put(0, row, "Every flower is watered, and the ink is dry! {next}", palette.good)
-  } else if app.refusal is some(refusal) {
-    frame.put(0, row, explain(refusal), palette.bad)
+  } else if app.notice is some(notice) {
+    style = if notice is :refused(_) { palette.bad } else { palette.strong }
+    frame.put(0, row, describe(notice, app.game, app.selected), style)
   } else {
     frame.put(0, row, progress(app.game), palette.plain)
   }

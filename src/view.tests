@@ -75,3 +75,73 @@ test "Enter goes on only after a win, and a page is found as it was left" {
 test "a page keeps its star after a restart" {
   expect screen_after("1r").lines()[1].contains("* · ·")
 }
+
+test "a hint selects a word, and a second says what to put there" {
+  expect screen_after("{right}h").contains("doesn't have \"shy\" here")
+  expect screen_after("{right}hh").contains("Press 1 for \"plump\".")
+  expect screen_after("{right}2hh").contains("Press 0 for \"owl\".")
+  expect screen_after("1h") == screen_after("1")
+}
+
+// Types the keys that the hints on the screen name, until the page is won.
+fn follow_hints(edit session: ui.Session, edit app: App) {
+  for _ in 0..2 * app.game.level.puzzle.max_changes {
+    if app.game.is_won() { return }
+    session.send_keys("hh")
+    screen = render(edit session, edit app).text()
+    answer = screen.cut_text("Press ").1 else panic("there's no hint in {screen}")
+    session.send_keys(answer[..1])
+    _ = render(edit session, edit app)
+  }
+
+  expect app.game.is_won()
+}
+
+test "the whole book can be won from the keyboard" {
+  set_time_limit(120s)
+  var app = App.new(1), session = ui.Session.new((78, 22))
+  for page in 0..12 {
+    expect app.page == page and not app.game.is_won()
+    follow_hints(edit session, edit app)
+    session.send_keys("\r")
+    expect render(edit session, edit app).text().contains("The End.") == (page == 11)
+  }
+}
+
+type Keypress = left | right | up | down | space | undo | restart | digit(Digit)
+type Digit = Int where 0 <= it <= 9
+type SmallSeed = Int where 0 <= it <= 3
+
+table bytes_of(keypress: Keypress) -> Text {
+  :left         => "\x1b[D"
+  :right        => right
+  :up           => "\x1b[A"
+  :down         => down
+  :space        => " "
+  :undo         => "u"
+  :restart      => "r"
+  :digit(digit) => "{digit}"
+}
+
+test "whatever was typed, the words are the level's own, and hints still lead to a win" (
+  seed: SmallSeed,
+  keypresses: [Keypress],
+) {
+  set_time_limit(120s)
+  level = book.level(2, u64(seed))
+  var app = App.starting_with(level, 1), session = ui.Session.new((78, 22))
+  for keypress in keypresses { session.send_keys(bytes_of(keypress)) }
+  _ = render(edit session, edit app)
+
+  var changed = 0
+  for at, token in app.game.lines().join(" ").split(' ').list() {
+    slot = level.puzzle.slots[at]
+    word = token.trim_suffix(slot.punctuation)
+    if word == slot.word { continue }
+    changed += 1
+    expect level.puzzle.bank.any(entry => entry.word == word)
+  }
+
+  expect changed <= level.puzzle.max_changes
+  follow_hints(edit session, edit app)
+}
