@@ -17,6 +17,7 @@ pub type App {
   pub readonly selected: Size,
   // What to tell the player, until she does something else.
   pub readonly notice: Notice? = none,
+  pub shows_help: Bool = true,
 }
 
 // Both hints are about the selected word. A nudge says that it's wrong, and an answer what's right.

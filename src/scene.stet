@@ -31,7 +31,6 @@ pub fn draw(game: Game, selected: Size, beat: Int) -> Frame {
   // There's room for one more line than the opening has, so the garden seldom has to move.
   garden_row = first_line_row + max(puzzle.lines(puzzle.opening()).size + 1, lines.size) + 1
   for cloud in puzzle.garden.clouds {
-    frame.put(edge + cloud - 1, 0, "▄█▄", palette.cloud)
     draw_rain(edit frame, lines, cloud, garden_row + sprite_rows, beat)
   }
 
@@ -39,14 +38,26 @@ pub fn draw(game: Game, selected: Size, beat: Int) -> Frame {
   frame
 }
 
+// Draws one cloud over one line, to show a rule.
+pub fn draw_example(line: Text, cloud: Size, beat: Int) -> Frame {
+  var frame = Frame.new((line.size + 2 * edge, first_line_row + 3))
+  draw_lines(edit frame, [line])
+  draw_rain(edit frame, [line], cloud, frame.rows, beat)
+  frame
+}
+
 // The margin is shaded, so that it can't be mistaken for spaces.
+fn draw_lines(edit frame: Frame, lines: [Text]) {
+  for row, line in lines {
+    frame.put(0, first_line_row + row, "░".repeat(frame.columns), palette.margin)
+    frame.put(edge, first_line_row + row, line, palette.paper)
+  }
+}
+
 fn draw_paragraph(edit frame: Frame, game: Game, selected: Size) {
   puzzle = game.level.puzzle
   lines = game.lines()
-  for row, line in lines {
-    frame.put(0, first_line_row + row, "░".repeat(puzzle.width + 2 * edge), palette.margin)
-    frame.put(edge, first_line_row + row, line, palette.paper)
-  }
+  draw_lines(edit frame, lines)
 
   spans = typeset.spans(lines)
   for slot in puzzle.open_slots() {
@@ -65,6 +76,7 @@ fn draw_paragraph(edit frame: Frame, game: Game, selected: Size) {
 // The whole way is always drawn, so the player needn't wait to see what a change did. The drops
 // that run down it are for show.
 fn draw_rain(edit frame: Frame, lines: [Text], cloud: Size, soil_row: Int, beat: Int) {
+  frame.put(edge + cloud - 1, 0, "▄█▄", palette.cloud)
   trickle = water.fall(lines, cloud)
   phase = beat + cloud
   for row in 1..first_line_row { draw_water(edit frame, cloud, row, "╎", palette.rain, phase) }

@@ -6,6 +6,7 @@ import ./book
 import ./cursor { Direction }
 import ./game { Game, Refusal }
 import ./garden
+import ./help
 import ./palette
 import ./scene
 
@@ -24,7 +25,8 @@ const arrows: List<(Key, Direction)> = [
 
 // This runs again after every key or timer, so it changes the state only inside a handler.
 pub fn show(edit app: App) {
-  handle_keys(edit app)
+  if ui.is_pressed(:char('q')) { ui.quit() }
+  if app.shows_help { handle_help_keys(edit app) } else { handle_keys(edit app) }
 
   // The timer's only job is to make the view run again.
   _ = ui.every("rain", beat_time)
@@ -37,6 +39,12 @@ pub fn show(edit app: App) {
       frame.put_frame((frame.columns - columns) / 2, (frame.rows - rows) / 2, draw(app, beat))
     }
   })
+}
+
+fn handle_help_keys(edit app: App) {
+  for key in [Key.enter, Key.escape, Key.char(' '), Key.char('?')] {
+    if ui.is_pressed(key) { app.shows_help = false }
+  }
 }
 
 fn handle_keys(edit app: App) {
@@ -56,11 +64,16 @@ fn handle_keys(edit app: App) {
   if ui.is_pressed(:enter) { app.go_on() }
   if ui.is_pressed(:char('n')) { app.turn(1) }
   if ui.is_pressed(:char('p')) { app.turn(-1) }
-  if ui.is_pressed(:char('q')) { ui.quit() }
+  if ui.is_pressed(:char('?')) { app.shows_help = true }
 }
 
 fn draw(app: App, beat: Int) -> Frame {
   var frame = Frame.new((columns, rows))
+  if app.shows_help {
+    help.draw(edit frame, beat)
+    return frame
+  }
+
   draw_heading(edit frame, app)
   page = scene.draw(app.game, app.selected, beat)
   frame.put_frame((scene.columns - page.columns) / 2, body_row, page)
@@ -72,7 +85,12 @@ fn draw(app: App, beat: Int) -> Frame {
     "arrows choose a word   1-9 swap it   space try the next   0 put it back",
     palette.faint,
   )
-  frame.put(0, rows - 1, "u undo   r restart   h hint   n/p turn the page   q quit", palette.faint)
+  frame.put(
+    0,
+    rows - 1,
+    "u undo   r restart   h hint   n/p turn the page   ? rules   q quit",
+    palette.faint,
+  )
   frame
 }
 

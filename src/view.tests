@@ -1,4 +1,5 @@
 // A Session runs the view with no terminal.
+import ./level { Level }
 import ./samples { sample_level }
 
 const right = "\x1b[C"
@@ -8,9 +9,16 @@ fn render(edit session: ui.Session, edit app: App) -> Frame {
   session.render((edit provider) => with ui.View = edit provider { show(edit app) })
 }
 
+// Returns an app that's past its title page.
+fn playing(level: Level) -> App {
+  var app = App.starting_with(level, 1)
+  app.shows_help = false
+  app
+}
+
 // Returns the sample level's screen after these keys are typed.
 fn screen_after(keys: Str) -> Text {
-  var app = App.starting_with(sample_level(), 1), session = ui.Session.new((80, 24))
+  var app = playing(sample_level()), session = ui.Session.new((80, 24))
   session.send_keys(keys)
   render(edit session, edit app).text()
 }
@@ -46,7 +54,7 @@ test "a win is announced, and further swaps can't spoil it" {
 }
 
 test "a screen of any size can be drawn" (width: u8, height: u8) {
-  var app = App.starting_with(sample_level(), 1)
+  var app = playing(sample_level())
   var session = ui.Session.new((Int(width), Int(height)))
   screen = render(edit session, edit app).text()
   expect screen.contains("Word bank") == (width >= 78 and height >= 22)
@@ -58,7 +66,7 @@ test "the status says why a paragraph hasn't won" {
 }
 
 test "the rain keeps falling with no keys pressed" {
-  var app = App.starting_with(sample_level(), 1), session = ui.Session.new((80, 24))
+  var app = playing(sample_level()), session = ui.Session.new((80, 24))
   before = render(edit session, edit app).text()
   expect session.next_timeout() == beat_time
   session.advance(beat_time)
@@ -99,7 +107,7 @@ fn follow_hints(edit session: ui.Session, edit app: App) {
 
 test "the whole book can be won from the keyboard" {
   set_time_limit(120s)
-  var app = App.new(1), session = ui.Session.new((78, 22))
+  var app = playing(book.level(0, 1)), session = ui.Session.new((78, 22))
   for page in 0..12 {
     expect app.page == page and not app.game.is_won()
     follow_hints(edit session, edit app)
@@ -129,7 +137,7 @@ test "whatever was typed, the words are the level's own, and hints still lead to
 ) {
   set_time_limit(120s)
   level = book.level(2, u64(seed))
-  var app = App.starting_with(level, 1), session = ui.Session.new((78, 22))
+  var app = playing(level), session = ui.Session.new((78, 22))
   for keypress in keypresses { session.send_keys(bytes_of(keypress)) }
   _ = render(edit session, edit app)
 
@@ -144,4 +152,9 @@ test "whatever was typed, the words are the level's own, and hints still lead to
 
   expect changed <= level.puzzle.max_changes
   follow_hints(edit session, edit app)
+}
+
+test "the rules take no edits, and closing them does nothing else" {
+  expect screen_after("?").contains("left at a fork")
+  expect screen_after("?1n{each("\r", " ", "?")}") == screen_after("")
 }
