@@ -2,6 +2,7 @@
 import sockets { FakeSignals }
 import system { FakeEnv, FakeLog, FakeStdin, FakeStdout }
 import unix { FakeTerminal }
+import ./book
 
 with Env = FakeEnv.new(),
   Log = FakeLog.new(),
@@ -35,4 +36,19 @@ test "the terminal is put back after SIGTERM" {
 test "it says so if there's no terminal" {
   Terminal.attached = false
   expect main() == 1 and Log.lines.any(line => line.contains("can't use the terminal"))
+}
+
+test "--seed chooses the puzzles" {
+  run_as_written()
+  Env.arguments = ["--seed", "7"]
+  Stdin.after(1s, "\r")
+  Stdin.after(2s, "q")
+  expect main() == 0
+  for entry in book.level(0, 7).puzzle.bank { expect Stdout.out.contains(entry.word) }
+}
+
+test "a seed that isn't a whole number is refused" {
+  run_as_written()
+  Env.arguments = ["--seed", each("-1", "wet", "18446744073709551616")]
+  expect main() == 2
 }

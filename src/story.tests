@@ -3,6 +3,7 @@ test "every word is in lower-case letters, can follow \"a\" and is listed once" 
   for kind in Kind.all {
     for word in vocabulary(kind).words() {
       expect word.bytes.all(byte => byte is 'a'..='z') and not "aeiou".has(word[0])
+      expect word.size <= "woodpecker".size  // The screen has room for no more.
       expect not seen.has(word)
       seen.add(word)
     }

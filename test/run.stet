@@ -34,6 +34,10 @@ fn main() {
   wait_for(terminal, edit screen, "0 of 1 used")
   terminal.add(" ".bytes)
   wait_for(terminal, edit screen, "1 of 1 used")
+
+  // The last page is among the slowest to build.
+  terminal.add("p".bytes)
+  wait_for(terminal, edit screen, "Page 12")
   terminal.add("q".bytes)
 
   // Read to the end, since it can't end while the terminal's buffer is full.
