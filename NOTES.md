@@ -18,3 +18,13 @@ SPEC.md is silent on these, so each has an answer that the owner may want to cha
 4. No word gets into the paragraph unless it's from the level's bank.
 5. I win exactly when every flower is watered and the inkwell is dry.
 6. Every level can be solved within its stated number of word changes.
+
+## Other rules
+- A drop falls straight down from the last line. A pot or the inkwell catches it in any of its three
+  columns. Rain that lands anywhere else does no harm.
+- Any wording that wins counts, and not just the hidden one.
+- A page opens with no flower watered, and has one more cloud than it has flowers.
+- Placing a bank word that's in use moves it, and its old place gets its opening word back.
+- A page that's won ignores swaps until it's undone or restarted, and keeps its star after that.
+- Every page is open from the start, and stays as it was left. Hints are free.
+- Nothing is saved when the program ends. A seed always gives the same puzzles.
