@@ -19,9 +19,18 @@ pub fn Game.new(take level: Level) -> Game {
   Game { level, wording, past: [] }
 }
 
-pub fn Game.lines(self) -> List<Text> { @level.puzzle.lines(@wording) }
+pub fn Game.lines(self) -> List<Text> {
+  claim result.join(" ") == @level.puzzle.words(@wording).join(" ")
 
-pub fn Game.is_won(self) -> Bool { @level.puzzle.is_won_by(@wording) }
+  @level.puzzle.lines(@wording)
+}
+
+pub fn Game.is_won(self) -> Bool {
+  // The paragraph that's judged is the one that the player sees.
+  claim result == @level.puzzle.garden.is_won_by(@lines())
+
+  @level.puzzle.is_won_by(@wording)
+}
 
 pub fn Game.changes_left(self) -> Size { @level.puzzle.max_changes - puzzle.change_count(@wording) }
 
@@ -37,7 +46,13 @@ pub fn Game.place(edit self, slot: Size, choice: Size) {
   claim if succeeds { @wording[slot] == choice } else { identical(self, old self) }
 
   // A word that fits is never refused while there's a change to spend on it.
-  claim if (old self).level.puzzle.fits(slot, choice) and (old self).changes_left() > 0 { succeeds }
+  spec rules = (old @level).puzzle
+  claim if slot < rules.slots.size
+      and choice < rules.bank.size
+      and rules.slots[slot].kind == rules.bank[choice].kind
+      and (old @wording).count(entry => entry is not none) < rules.max_changes {
+    succeeds
+  }
 
   if not @level.puzzle.fits(slot, choice) { fail Refusal.does_not_fit }
   var wording = @wording
