@@ -18,3 +18,8 @@ test "up and down skip a line that has nothing to change, and stop at the edge" 
   expect moved(shy, :down) == jug and moved(cup, :up) == hen
   expect moved(hen, :up) == hen and moved(jug, :down) == jug
 }
+
+test "the nearest line comes before the nearest column" {
+  spans = typeset.spans(["HEN sat on it", "by my old JUG", "CUP and all"])
+  expect move([0, 7, 8], spans, 0, :down) == 7 and move([0, 7, 8], spans, 8, :up) == 7
+}

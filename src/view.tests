@@ -1,8 +1,11 @@
 // A Session runs the view with no terminal.
+import ./cells
 import ./level { Level }
 import ./samples { sample_level }
 
+const left = "\x1b[D"
 const right = "\x1b[C"
+const up = "\x1b[A"
 const down = "\x1b[B"
 
 fn render(edit session: ui.Session, edit app: App) -> Frame {
@@ -17,10 +20,79 @@ fn playing(level: Level) -> App {
 }
 
 // Returns the sample level's screen after these keys are typed.
-fn screen_after(keys: Str) -> Text {
+fn frame_after(keys: Str) -> Frame {
   var app = playing(sample_level()), session = ui.Session.new((80, 24))
   session.send_keys(keys)
-  render(edit session, edit app).text()
+  render(edit session, edit app)
+}
+
+fn screen_after(keys: Str) -> Text { frame_after(keys).text() }
+
+test "the whole screen, with a changed word selected" {
+  expect screen_after("{right}2").lines() == [
+    "",
+    " Page 1: First Drops                                · · · · · · · · · · · ·",
+    "",
+    "                   ▄█▄ ▄█▄                          Changes",
+    "                    ╎   •                           ● ○  1 of 2 used",
+    "                    ╎   ╎",
+    "               ░░The•shy│wren░░░░░░                 Word bank",
+    "               ░░sang\u{2572}to│the cat.░░                 1 plump      quality",
+    "                     ╎  ╎                           2 wren       creature used",
+    "                     ╎  ╎                           3 badger     creature +2",
+    "                    (@)*.*",
+    "                    \u{2572}│\u{2571}▗▄▖                          0 owl        put back -1",
+    "                    ▜█▛INK",
+    "               ▀▀▀▀▀▀▀▀▀▀▀▀▀▀▀▀▀▀▀▀",
+    "",
+    "",
+    "",
+    "",
+    "",
+    " Flowers watered: 1 of 1. Rain is getting in the ink!",
+    "",
+    " arrows choose a word   1-9 swap it   space try the next   0 put it back",
+    " u undo   r restart   h hint   n/p turn the page   ? rules   q quit",
+  ]
+}
+
+// Returns the word that's highlighted after these keys. The heading's mark comes before it.
+fn selected_after(keys: Str) -> Text {
+  [_, word] = cells.styled(frame_after(keys), style => style.reverse) else panic("it has one word")
+  word
+}
+
+// The shy owl sang
+// to the cat.
+test selected_after {
+  ""             => "shy"
+  right          => "owl"
+  left           => "cat"
+  down           => "cat"
+  up             => "shy"
+  "{down}{up}"   => "owl"
+  "{down}{down}" => "cat"
+  "{right}h"     => "shy"
+}
+
+test "the arrows follow the lines as they're wrapped now" {
+  // The shy badger
+  // sang to the
+  // wren.
+  expect selected_after("{right}3{down}2{up}") == "shy"
+}
+
+test "only the bank words that fit the selected word are lit" {
+  (keys, unlit) = each(("", "2 wren 3 badger"), (right, "1 plump"))
+  faint = cells.styled(frame_after(keys), style => style.dim).filter(line => line[0].is_digit())
+  expect faint.map(line => "{line[..13].trim()}").join(" ") == unlit
+}
+
+test "u takes back one change, r all of them, and 0 just the selected word's" {
+  both = "{right}3{right}2"
+  expect screen_after("{both}u") == screen_after("{right}3{right}")
+  expect screen_after("{both}r") == screen_after("{right}{right}")
+  expect screen_after("{both}{left}0") == screen_after("{left}2{left}")
 }
 
 test "the bank shows what each word that fits would add" {
@@ -41,6 +113,18 @@ test "a refusal is explained until the next key" {
   expect screen_after(each("2", "9")).contains("no such word")
   expect not screen_after("2{right}").contains("no such word")
   expect screen_after("{right}2{down}3{right}1").contains("No changes are left")
+}
+
+test "the space bar says why it can't try a word" {
+  expect screen_after("{right}3{right}2{right} ").contains("No changes are left")
+
+  // With "wren" gone from the bank, "badger" is the only creature.
+  var puzzle = samples.sample_puzzle()
+  _ = puzzle.bank.remove(samples.wren)
+  level = Level.checked(puzzle, sample_level().solution) else panic("plump still wins")
+  var app = playing(level), session = ui.Session.new((80, 24))
+  session.send_keys("{right} {right} ")
+  expect render(edit session, edit app).text().contains("Every word of this kind is in use")
 }
 
 test "typing letters or spaces of one's own changes nothing" {
@@ -84,6 +168,16 @@ test "a page keeps its star after a restart" {
   expect screen_after("1r").lines()[1].contains("* · ·")
 }
 
+test "the heading stars the pages that were won, and highlights the one that's open" {
+  var app = playing(sample_level()), session = ui.Session.new((78, 22))
+  session.send_keys("nn")
+  follow_hints(edit session, edit app)
+  session.send_keys("n")
+  marks = cells.of(render(edit session, edit app))[0][side_column..]
+  expect marks.map(cell => cell.mark).join("").trim() == "· · * · · · · · · · · ·"
+  expect marks.find_where(cell => cell.style.reverse) == 6
+}
+
 test "a hint selects a word, and a second says what to put there" {
   expect screen_after("{right}h").contains("doesn't have \"shy\" here")
   expect screen_after("{right}hh").contains("Press 1 for \"plump\".")
@@ -105,6 +199,37 @@ fn follow_hints(edit session: ui.Session, edit app: App) {
   expect app.game.is_won()
 }
 
+// The status line counts what the picture shows, and nothing is cut off or drawn over.
+fn check_screen(screen: Text, app: App) {
+  puzzle = app.game.level.puzzle
+  picture = scene.draw(app.game, app.selected, 0).text()
+  expect picture.lines().all(line => screen.contains(line))
+  for choice, entry in puzzle.bank { expect screen.contains("{choice + 1} {entry.word} ") }
+  expect screen.contains("put back") == (app.game.wording[app.selected] is not none)
+
+  used = app.game.wording.count(choice => choice is not none)
+  expect screen.contains("{used} of {puzzle.max_changes} used")
+  expect screen.contains("Every flower is watered") == app.game.is_won()
+  if not app.game.is_won() {
+    ink = if picture.contains("*.*") { "Rain is getting in the ink!" } else { "The ink is dry." }
+    watered = picture.count("(@)")
+    expect screen.contains("Flowers watered: {watered} of {picture.count("▜█▛")}. {ink}")
+  }
+}
+
+test "the bank and the status agree with the picture, on every page" {
+  set_time_limit(120s)
+  var app = playing(book.level(each(0..12), 1)), session = ui.Session.new((78, 22))
+  for _ in 0..12 {
+    session.send_keys("{right} ")
+    screen = render(edit session, edit app).text()
+    if app.notice is none { check_screen(screen, app) } else { session.send_keys("r") }
+  }
+
+  follow_hints(edit session, edit app)
+  check_screen(render(edit session, edit app).text(), app)
+}
+
 test "the whole book can be won from the keyboard" {
   set_time_limit(120s)
   var app = playing(book.level(0, 1)), session = ui.Session.new((78, 22))
@@ -121,9 +246,9 @@ type Digit = Int where 0 <= it <= 9
 type SmallSeed = Int where 0 <= it <= 3
 
 table bytes_of(keypress: Keypress) -> Text {
-  :left         => "\x1b[D"
+  :left         => left
   :right        => right
-  :up           => "\x1b[A"
+  :up           => up
   :down         => down
   :space        => " "
   :undo         => "u"
@@ -156,5 +281,15 @@ test "whatever was typed, the words are the level's own, and hints still lead to
 
 test "the rules take no edits, and closing them does nothing else" {
   expect screen_after("?").contains("left at a fork")
-  expect screen_after("?1n{each("\r", " ", "?")}") == screen_after("")
+  expect screen_after("?1n{each("\r", " ", "?", "\x1b")}") == screen_after("")
+}
+
+test "q quits from the rules, a page or a win" {
+  var app = playing(sample_level()), session = ui.Session.new((80, 24))
+  session.send_keys(each("?", "", "1"))
+  _ = render(edit session, edit app)
+  expect not session.has_quit()
+  session.send_keys("q")
+  _ = render(edit session, edit app)
+  expect session.has_quit()
 }
