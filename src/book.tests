@@ -105,6 +105,10 @@ test "a seed gives the puzzles that it always has" {
   expect puzzle.garden == Garden { clouds: [11, 24, 15], flowers: [10, 24], inkwell: 18 }
 }
 
+test "every bit of a seed counts" {
+  expect level(0, u64(1) << each(0..64)).puzzle != level(0, 0).puzzle
+}
+
 test "each word of a bank can have a digit for its key" {
   expect recipes.all(recipe => recipe.changes + recipe.decoys <= 9)
 }

@@ -34,3 +34,16 @@ test "a level takes all of its changes, and its inkwell spoils a wording that wo
 test "a seed always gives the same level" {
   expect built(1).puzzle == built(1).puzzle and built(1).puzzle != built(2).puzzle
 }
+
+// Every blank is of one kind, so a word that's drawn twice shows up soon.
+test "hiding words draws none twice, and its wording brings the paragraph back" (seed: u64) {
+  var rng = random.new(seed)
+  working = story.fill("#manner, #manner and #manner or #manner.", edit rng)
+  garden = Garden { clouds: [], flowers: [], inkwell: 0 }
+  (puzzle, solution) = hide(Recipe { ..recipe, changes: 4, decoys: 1 }, working, garden, edit rng)
+    else panic("there are enough words to choose from")
+
+  words = puzzle.slots.map(slot => slot.word) + puzzle.bank.map(entry => entry.word)
+  expect Set.of(words).size == words.size
+  expect puzzle.words(solution) == working.map(slot => "{slot.word}{slot.punctuation}")
+}

@@ -47,6 +47,17 @@ test "--seed chooses the puzzles" {
   for entry in book.level(0, 7).puzzle.bank { expect Stdout.out.contains(entry.word) }
 }
 
+test "--seed reaches the pages that are turned to, and is 1 if it's left out" {
+  run_as_written()
+  seed = each(u64(1), u64(7), u64.max_value())
+  if seed != 1 { Env.arguments = ["--seed", "{seed}"] }
+  Stdin.after(1s, "\r")
+  Stdin.after(2s, "n")
+  Stdin.after(3s, "q")
+  expect main() == 0
+  for entry in book.level(1, seed).puzzle.bank { expect Stdout.out.contains(entry.word) }
+}
+
 test "a seed that isn't a whole number is refused" {
   run_as_written()
   Env.arguments = ["--seed", each("-1", "wet", "18446744073709551616")]

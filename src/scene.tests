@@ -1,8 +1,9 @@
 import random
 import ./book
 import ./cells { Cell }
+import ./level { Level }
 import ./story
-import ./samples { cat, owl, plump, sample_level, shy, wren }
+import ./samples { badger, cat, owl, plump, sample_level, sample_puzzle, shy, wren }
 
 // These are spelled out again, so that the code's own two can't be swapped unnoticed.
 const slash = "\u{2571}"
@@ -166,4 +167,15 @@ test "every page shows the words, the rain and the garden that are judged" {
   }
 
   expect game.is_won()
+}
+
+test "the garden moves down for a paragraph that grows by two lines" {
+  var puzzle = sample_puzzle()
+  puzzle.bank[wren].word = "woodpecker"
+  puzzle.bank[badger].word = "hippopotamus"
+  var game = Game.new(Level.checked(puzzle, sample_level().solution) else panic("plump still wins"))
+  game.place(owl, badger)
+  game.place(cat, wren)
+  expect game.lines().size == 4
+  check_scene(game, owl, 0)
 }
