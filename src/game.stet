@@ -1,6 +1,7 @@
 // One level, as the player has reworded it so far.
 import ./level { Level }
 import ./puzzle { Wording }
+import ./typeset
 
 pub type Game {
   pub readonly level: Level,
@@ -21,6 +22,8 @@ pub fn Game.new(take level: Level) -> Game {
 
 pub fn Game.lines(self) -> List<Text> {
   claim result.join(" ") == @level.puzzle.words(@wording).join(" ")
+  claim every line in result { line.size <= @level.puzzle.width or not line.has(' ') }
+  claim typeset.is_filled(result, @level.puzzle.width)
 
   @level.puzzle.lines(@wording)
 }
