@@ -16,6 +16,8 @@ pub type Game {
 pub type Refusal = does_not_fit | no_changes_left | none_free
 
 pub fn Game.new(take level: Level) -> Game {
+  claim result.level == level and result.wording.all(entry => entry is none) and result.past == []
+
   wording = level.puzzle.opening()
   Game { level, wording, past: [] }
 }
@@ -35,7 +37,19 @@ pub fn Game.is_won(self) -> Bool {
   @level.puzzle.is_won_by(@wording)
 }
 
-pub fn Game.changes_left(self) -> Size { @level.puzzle.max_changes - puzzle.change_count(@wording) }
+pub fn Game.changes_left(self) -> Size {
+  claim result + @wording.count(entry => entry is not none) == @level.puzzle.max_changes
+
+  @level.puzzle.max_changes - puzzle.change_count(@wording)
+}
+
+// Whether this game is one step on from `before`, so that one undo leads back there. A step that
+// changed no word leaves nothing to undo.
+spec fn Game.follows(self, before: Game) -> Bool {
+  @level == before.level
+    and @past
+      == if @wording == before.wording { before.past } else { before.past + [before.wording] }
+}
 
 // Moves on to a new wording, in a way that can be undone.
 fn Game.adopt(edit self, take wording: Wording) {
@@ -47,13 +61,24 @@ fn Game.adopt(edit self, take wording: Wording) {
 // Puts a bank word in a slot. If the word was in another slot, that one gets its opening word back.
 pub fn Game.place(edit self, slot: Size, choice: Size) {
   claim if succeeds { @wording[slot] == choice } else { identical(self, old self) }
+  claim @follows(old self)
 
-  // A word that fits is never refused while there's a change to spend on it.
+  // No other word changes, unless this one was moved from there.
+  claim if succeeds {
+    every other, entry in old @wording {
+      other == slot or @wording[other] == if entry == choice { none } else { entry }
+    }
+  }
+
+  // A word that fits is refused only if it would take one more change than is left. Changing a
+  // changed word again, or moving a bank word, takes none.
   spec rules = (old @level).puzzle
   claim if slot < rules.slots.size
       and choice < rules.bank.size
       and rules.slots[slot].kind == rules.bank[choice].kind
-      and (old @wording).count(entry => entry is not none) < rules.max_changes {
+      and ((old @wording).count(entry => entry is not none) < rules.max_changes
+        or (old @wording)[slot] is not none
+        or (old @wording).has(choice)) {
     succeeds
   }
 
@@ -68,6 +93,7 @@ pub fn Game.place(edit self, slot: Size, choice: Size) {
 // Gives a slot its opening word back, which refunds the change.
 pub fn Game.restore(edit self, slot: Size) {
   require slot < @wording.size
+  claim @wording == (old @wording).with_item_at(slot, none) and @follows(old self)
 
   var wording = @wording
   wording[slot] = none
@@ -77,6 +103,10 @@ pub fn Game.restore(edit self, slot: Size) {
 // Tries the bank's next free word that fits the slot. After the last comes the opening word.
 pub fn Game.cycle(edit self, slot: Size) {
   require slot < @wording.size
+  claim if succeeds { @follows(old self) } else { identical(self, old self) }
+
+  // It never takes a word from another slot.
+  claim every other, entry in old @wording { other == slot or @wording[other] == entry }
 
   first = if @wording[slot] is some(current) { current + 1 } else { 0 }
   for choice in first..@level.puzzle.bank.size {
@@ -87,15 +117,54 @@ pub fn Game.cycle(edit self, slot: Size) {
   @restore(slot)
 }
 
-pub fn Game.restart(edit self) { @adopt(@level.puzzle.opening()) }
+pub fn Game.restart(edit self) {
+  claim @wording.all(entry => entry is none) and @follows(old self)
+
+  @adopt(@level.puzzle.opening())
+}
 
 pub fn Game.undo(edit self) {
+  claim @level == old @level
+  claim if (old @past).is_empty() {
+    identical(self, old self)
+  } else {
+    @past + [@wording] == old @past
+  }
+
   if @past.pop() is some(earlier) { @wording = earlier }
 }
 
 // Returns a slot whose word differs from the hidden paragraph's, or none if there isn't one. A
 // change that was wasted comes first, so that there's always one to spend on the others.
 pub fn Game.slot_to_mend(self) -> Size? {
+  claim (result is none) == (@wording == @level.solution)
+  claim if result is some(slot) { @wording[slot] != @level.solution[slot] }
+
+  // A hint never asks for a change that the player can't afford.
+  claim if result is some(slot) and @wording[slot] is none {
+    @wording.count(entry => entry is not none) < @level.puzzle.max_changes
+  }
+
   wrong = @level.puzzle.open_slots().filter(slot => @wording[slot] != @level.solution[slot])
+  prove every slot in 0..@wording.size {
+    wrong.has(slot) == (@wording[slot] != @level.solution[slot])
+  }
+
+  proof fewer_changes(@wording, @level.solution)
   wrong.first_where(slot => @level.solution[slot] is none) else wrong.first()
+}
+
+// A wording that changes only some of the slots that another does takes fewer changes.
+proof fn fewer_changes(few: [Size?], many: [Size?]) {
+  require few.size == many.size
+  claim if every slot in 0..few.size { few[slot] is none or many[slot] is not none } {
+    few.count(entry => entry is not none) <= many.count(entry => entry is not none)
+      and (every slot in 0..few.size {
+        if few[slot] is none and many[slot] is not none {
+          few.count(entry => entry is not none) < many.count(entry => entry is not none)
+        }
+      })
+  }
+
+  if few.size > 0 { fewer_changes(few[..few.size - 1], many[..many.size - 1]) }
 }

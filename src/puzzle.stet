@@ -33,6 +33,11 @@ pub fn Puzzle.fits(self, slot: Size, choice: Size) -> Bool {
 
 // Returns the slots that some word of the bank fits, in reading order.
 pub fn Puzzle.open_slots(self) -> List<Size> {
+  claim every slot in result { slot < @slots.size }
+  claim every at, slot in @slots {
+    result.has(at) == (any entry in @bank { slot.kind == entry.kind })
+  }
+
   var open = List<Size>()
   for at, slot in @slots {
     if @bank.any(entry => slot.kind == entry.kind) { open.push(at) }
