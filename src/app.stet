@@ -19,13 +19,27 @@ pub type App {
   pub readonly notice: Notice? = none,
   pub shows_help: Bool = true,
 }
+  // No star is ever taken away, and the set of puzzles never changes.
+  claim every method { @solved.has_all(old @solved) and @seed == old @seed }
+
+  // A star is only ever given to the open page, while its paragraph wins.
+  claim every method {
+    every page in @solved {
+      (old @solved).has(page) or (page == @page and @game.is_won())
+    }
+  }
 
 // Both hints are about the selected word. A nudge says that it's wrong, and an answer what's right.
 pub type Notice = refused(Refusal) | nudge | answer
 
 pub type Edit = place(Size) | cycle | restore
 
-pub fn App.new(seed: u64) -> App { App.starting_with(book.level(0, seed), seed) }
+pub fn App.new(seed: u64) -> App {
+  claim result.seed == seed and result.page == 0 and result.game.level == book.level(0, seed)
+  claim result.shelved.is_empty() and result.solved.is_empty()
+
+  App.starting_with(book.level(0, seed), seed)
+}
 
 pub fn App.starting_with(take first: Level, seed: u64) -> App {
   selected = first_open_slot(first)
@@ -38,9 +52,27 @@ fn first_open_slot(level: Level) -> Size {
 
 pub fn App.is_finished(self) -> Bool { @solved.size == book.recipes.size }
 
+// Returns a page's game, or none if it has never been opened.
+spec fn App.game_on(self, page: Size) -> Game? {
+  if page == @page { @game } else { @shelved.get(page) }
+}
+
 // Goes forward or back by some pages, round the ends of the book. A page is built when it's first
 // opened, since the later ones take a moment.
 pub fn App.turn(edit self, pages: Int) {
+  claim @page < book.recipes.size and (old @page + pages - @page) % book.recipes.size == 0
+  claim identical(@solved, old @solved)
+
+  // A page is found as it was left, or else it's the seed's puzzle with no changes.
+  claim match (old self).game_on(@page) {
+    some(left) => @game == left
+    none => @game == Game.new(book.level(@page, @seed))
+  }
+
+  claim every other: Size {
+    other == @page or @game_on(other) == (old self).game_on(other)
+  }
+
   @shelved[@page] = @game
   @page = (@page + pages).floor_mod(book.recipes.size)
   @game = @shelved.swap_remove(@page) else Game.new(book.level(@page, @seed))
@@ -50,6 +82,19 @@ pub fn App.turn(edit self, pages: Int) {
 
 // After a win, goes on to the next page that hasn't been solved.
 pub fn App.go_on(edit self) {
+  spec count = book.recipes.size
+  spec start = old @page
+  claim if (old @game).is_won()
+      and (any ahead in 1..count { not @solved.has((start + ahead) % count) }) {
+    not @solved.has(@page)
+      and @page != start
+      and (every ahead in 1..(@page - start).floor_mod(count) {
+        @solved.has((start + ahead) % count)
+      })
+  } else {
+    identical(self, old self)
+  }
+
   if not @game.is_won() { return }
   for pages in 1..book.recipes.size {
     if not @solved.has((@page + pages) % book.recipes.size) { return @turn(pages) }
@@ -64,6 +109,12 @@ pub fn App.move(edit self, direction: Direction) {
 
 // A paragraph that has won is left alone, so that one key too many can't spoil it.
 pub fn App.reword(edit self, change: Edit) {
+  claim if (old @game).is_won() { @game == old @game }
+
+  // Any wording that wins earns the page's star, and not just the hidden one.
+  claim @page == old @page
+  claim if @game.is_won() and not (old @game).is_won() { @solved.has(@page) }
+
   @notice = none
   if @game.is_won() { return }
   match change {
@@ -77,6 +128,8 @@ pub fn App.reword(edit self, change: Edit) {
 
 // The first hint selects a word to change, and a second one says what to put there.
 pub fn App.hint(edit self) {
+  claim @game == old @game  // Hints are free.
+
   if @game.is_won() { return }
   @selected = @game.slot_to_mend() else panic("the hidden paragraph wins")
   @notice = if @notice is some(:nudge | :answer) { :answer } else { :nudge }
