@@ -150,21 +150,6 @@ pub fn Game.slot_to_mend(self) -> Size? {
     wrong.has(slot) == (@wording[slot] != @level.solution[slot])
   }
 
-  proof fewer_changes(@wording, @level.solution)
+  proof puzzle.fewer_changes(@wording, @level.solution)
   wrong.first_where(slot => @level.solution[slot] is none) else wrong.first()
-}
-
-// A wording that changes only some of the slots that another does takes fewer changes.
-proof fn fewer_changes(few: [Size?], many: [Size?]) {
-  require few.size == many.size
-  claim if every slot in 0..few.size { few[slot] is none or many[slot] is not none } {
-    few.count(entry => entry is not none) <= many.count(entry => entry is not none)
-      and (every slot in 0..few.size {
-        if few[slot] is none and many[slot] is not none {
-          few.count(entry => entry is not none) < many.count(entry => entry is not none)
-        }
-      })
-  }
-
-  if few.size > 0 { fewer_changes(few[..few.size - 1], many[..many.size - 1]) }
 }
