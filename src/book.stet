@@ -144,6 +144,8 @@ pub const recipes: List<Recipe> = [
 
 // Each seed gives the same stories with other words, and so other puzzles.
 pub fn level(page: Size, seed: u64) -> Level {
+  claim recipes[page].is_met_by(result.puzzle)
+
   var rng = random.stream(seed, page)
   builder.build(recipes[page], edit rng)
 }

@@ -15,7 +15,7 @@ pub fn is_wet(column: Size, landings: [Size]) -> Bool {
   landings.any(landing => (landing - column).abs() <= 1)
 }
 
-spec fn rains_on(lines: [Text], clouds: [Size], column: Int) -> Bool {
+pub spec fn rains_on(lines: [Text], clouds: [Size], column: Int) -> Bool {
   any cloud in clouds {
     water.fall(lines, cloud).landing is some(landing) and column - 1 <= landing <= column + 1
   }
