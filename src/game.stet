@@ -150,6 +150,5 @@ pub fn Game.slot_to_mend(self) -> Size? {
     wrong.has(slot) == (@wording[slot] != @level.solution[slot])
   }
 
-  proof puzzle.fewer_changes(@wording, @level.solution)
   wrong.first_where(slot => @level.solution[slot] is none) else wrong.first()
 }

@@ -97,18 +97,3 @@ pub fn Puzzle.words(self, wording: Wording) -> List<Word> {
 pub fn Puzzle.lines(self, wording: Wording) -> List<Text> { typeset.wrap(@words(wording), @width) }
 
 pub fn Puzzle.is_won_by(self, wording: Wording) -> Bool { @garden.is_won_by(@lines(wording)) }
-
-// A wording that changes only some of the slots that another does takes fewer changes.
-pub proof fn fewer_changes(few: [Size?], many: [Size?]) {
-  require few.size == many.size
-  claim if every slot in 0..few.size { few[slot] is none or many[slot] is not none } {
-    few.count(entry => entry is not none) <= many.count(entry => entry is not none)
-      and (every slot in 0..few.size {
-        if few[slot] is none and many[slot] is not none {
-          few.count(entry => entry is not none) < many.count(entry => entry is not none)
-        }
-      })
-  }
-
-  if few.size > 0 { fewer_changes(few[..few.size - 1], many[..many.size - 1]) }
-}

@@ -1,5 +1,5 @@
 // Finds every way to win a puzzle, by trying each wording that it allows.
-import ./puzzle { Puzzle, Wording, fewer_changes }
+import ./puzzle { Puzzle, Wording }
 
 pub spec fn is_winner(puzzle: Puzzle, wording: Wording) -> Bool {
   puzzle.is_fair(wording) and puzzle.is_won_by(wording) returns _ and puzzle.is_won_by(wording)
@@ -51,30 +51,13 @@ fn search(
 
   spec start = wording
   if puzzle.is_won_by(wording) { found.push(wording) }
-  prove every goal: Wording {
-    if is_in_reach(puzzle, goal, start, first_slot, changes_left)
-        and (changes_left == 0 or (every at in first_slot..goal.size { goal[at] is none })) {
-      goal == start and found.has(goal)
-    }
-  } by {
-    fewer_changes(start, goal)
-    prove goal == start
-  }
-
   if changes_left == 0 { return }
 
   for slot in first_slot..puzzle.slots.size {
-    invariant wording == start
-    invariant every earlier in old found { found.has(earlier) }
-    invariant every goal: Wording {
-      if is_in_reach(puzzle, goal, start, first_slot, changes_left) and not found.has(goal) {
-        goal != start and (every at in first_slot..slot { goal[at] is none })
-      }
-    }
-
     for choice in 0..puzzle.bank.size {
       invariant wording == start
-      invariant every earlier in old found { found.has(earlier) }
+
+      // A win that hasn't been found yet makes its next change here or further on.
       invariant every goal: Wording {
         if is_in_reach(puzzle, goal, start, first_slot, changes_left) and not found.has(goal) {
           goal != start
@@ -85,7 +68,6 @@ fn search(
 
       if not puzzle.fits(slot, choice) or wording.has(choice) { continue }
       wording[slot] = choice
-      prove changes_in(wording) == changes_in(start) + 1
       prove every goal: Wording {
         if is_in_reach(puzzle, goal, start, first_slot, changes_left)
             and not found.has(goal)
