@@ -24,7 +24,12 @@ SPEC.md is silent on these, so each has an answer that the owner may want to cha
   columns. Rain that lands anywhere else does no harm.
 - Any wording that wins counts, and not just the hidden one.
 - A page opens with no flower watered, and has one more cloud than it has flowers.
+- No page can be won in fewer changes than it states.
+- Clouds never touch one another, and nor do the pots and the inkwell.
 - Placing a bank word that's in use moves it, and its old place gets its opening word back.
 - A page that's won ignores swaps until it's undone or restarted, and keeps its star after that.
 - Every page is open from the start, and stays as it was left. Hints are free.
-- Nothing is saved when the program ends. A seed always gives the same puzzles.
+- Turning to a page selects its first underlined word, even if the page was opened before.
+- Enter after a win goes to the next unsolved page, round the end of the book, or stays if there's
+  none.
+- Nothing is saved when the program ends. A seed always gives the same puzzles, and the default is 1.

@@ -41,21 +41,44 @@ right. If there's none, it soaks in. Each page says how many words you may chang
 | ?, q | show the rules, quit |
 
 ## How sure it is
-**Proved**
+**Proved,** for calls that return
 - A drop moves one line at a time, at most one column sideways, and only through a single space
   between two words. It goes straight down if it can and left at a fork, and stops only where it
   has no way on (src/water.stet).
-- Wrapping never loses, splits or reorders a word, or adds a space. Only a lone word can overrun a
-  line (src/typeset.stet).
+- Wrapping never loses, splits or reorders a word, or adds a space. A line breaks only where the
+  next word wouldn't fit the page, and only a lone word can overrun one (src/typeset.stet,
+  src/game.stet).
 - Each word of the paragraph is its opening word or a bank word of the same kind. No bank word is in
-  two places, and the changes never exceed the stated number. A word that fits is never refused
-  while a change is left (src/puzzle.stet, src/game.stet).
+  two places, and the changes never exceed the stated number (src/puzzle.stet, src/game.stet).
+- The rules refuse a word that fits only if it would take one more change than is left. Placing it
+  changes no other word, except where it was moved from, and a refusal changes nothing. One undo
+  takes back exactly one swap, put-back or restart (src/game.stet). Which word Space tries next is
+  only tested.
+- The word that's chosen for a hint differs from the hidden paragraph's, and mending it never takes
+  a change that you haven't got (src/game.stet). What the hint then says is only tested.
 - A paragraph wins exactly when rain lands on every flower and none lands on the inkwell
   (src/garden.stet).
+- With any seed, a page has one more cloud than flowers, and there's a free column between any two
+  clouds, and between any two of the pots and the inkwell (src/builder.stet, src/book.stet). That
+  they're all on the page, and drawn in those columns, is only tested.
+- A page that's opened for the first time is built from the game's seed, and turning the page loses
+  no page's words or undo history. Going on after a win leads to the next unsolved page, round the
+  end of the book (src/app.stet). That `--seed` sets that seed is only tested.
+- A page that's won ignores swaps. Any swap that wins earns the page its star, no page gets one
+  without a win, and no star is taken away (src/app.stet).
 
 **Checked whenever a level is built:** its hidden paragraph keeps to the bank and to the stated
-number of changes, and wins. It's proved that no level can exist without that (src/level.stet).
+number of changes, and wins. Its opening waters no flower, and no wording wins in fewer changes.
+It's proved that no page gets past these checks without meeting them, and that the search for a
+shorter way misses none (src/level.stet, src/builder.stet, src/solver.stet).
 
-**Only tested:** that the builder finds a level at all, that no level can be won in fewer changes,
-that its inkwell rules out a wording that would otherwise win, and that lines are filled as far as
-they can be. So are the keys, the hints and the screen, and one test wins all twelve pages by keys.
+**Only tested**
+- That the builder finds a level at all. It tries until it does, and isn't proved to end. All twelve
+  pages are built with a few seeds, and the first five with generated ones.
+- That a bank has no word twice and none that's in a blank of the opening, and that a page meant to
+  have a fork has one. That the inkwell rules out a wording that would otherwise win is tested on the
+  first five pages.
+- Which key does what, and where the arrows go. One test wins all twelve pages by keys.
+- The screen. On every page, tests read back the words, the highlight, each mark of the rain, the
+  garden, the bank and the status line, and compare them with the game. Nothing checks how the
+  colors look.
