@@ -36,14 +36,25 @@ test "a seed always gives the same level" {
 }
 
 // Every blank is of one kind, so a word that's drawn twice shows up soon.
-test "hiding words draws none twice, and its wording brings the paragraph back" (seed: u64) {
+fn check_hiding(seed: u64) {
   var rng = random.new(seed)
   working = story.fill("#manner, #manner and #manner or #manner.", edit rng)
   garden = Garden { clouds: [], flowers: [], inkwell: 0 }
-  (puzzle, solution) = hide(Recipe { ..recipe, changes: 4, decoys: 1 }, working, garden, edit rng)
-    else panic("there are enough words to choose from")
 
-  words = puzzle.slots.map(slot => slot.word) + puzzle.bank.map(entry => entry.word)
-  expect Set.of(words).size == words.size
-  expect puzzle.words(solution) == working.map(slot => "{slot.word}{slot.punctuation}")
+  // A draw can leave no word of a new length for the decoy, and then the builder tries again too.
+  loop {
+    (puzzle, solution) =
+      hide(Recipe { ..recipe, changes: 4, decoys: 1 }, working, garden, edit rng) else continue
+
+    words = puzzle.slots.map(slot => slot.word) + puzzle.bank.map(entry => entry.word)
+    expect Set.of(words).size == words.size
+    expect puzzle.words(solution) == working.map(slot => "{slot.word}{slot.punctuation}")
+    return
+  }
 }
+
+test "hiding words draws none twice, and its wording brings the paragraph back" (seed: u64) {
+  check_hiding(seed)
+}
+
+test "hiding works after a draw that left no decoy" { check_hiding(4643269184968057392) }
