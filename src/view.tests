@@ -144,6 +144,13 @@ test "a screen of any size can be drawn" (width: u8, height: u8) {
   expect screen.contains("Word bank") == (width >= 78 and height >= 22)
 }
 
+test "a window that's too small doesn't play the game unseen" {
+  var app = App.new(1), session = ui.Session.new((80, 20))
+  session.send_keys("\r ")
+  expect render(edit session, edit app).text().contains("too small")
+  expect app.solved.is_empty() and app.game.changes_left() == 1 and app.shows_help
+}
+
 test "the status says why a paragraph hasn't won" {
   expect screen_after("").contains("Flowers watered: 0 of 1. Rain is getting in the ink!")
   expect screen_after("{right}2").contains("Flowers watered: 1 of 1. Rain is getting in the ink!")
