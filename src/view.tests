@@ -286,6 +286,31 @@ test "whatever was typed, the words are the level's own, and hints still lead to
   follow_hints(edit session, edit app)
 }
 
+// These are on both sides of the smallest window that the game fits in.
+type Width = Int where 76 <= it <= 79
+type Height = Int where 20 <= it <= 23
+
+// The keys come from the view itself, so one that's added later is tried too.
+test "a key acts only on what the player can see" (steps: [(Width, Height, u8)]) {
+  set_time_limit(120s)
+  var app = playing(sample_level()), session = ui.Session.new((80, 24))
+  for (width, height, choice) in steps {
+    session.resize((width, height))
+    screen = render(edit session, edit app).text()
+    before = copy app
+
+    events = session.active_events().filter(event => event is not :key(:char('q'), _))
+    session.send_event(events[Int(choice) % events.size])
+    _ = render(edit session, edit app)
+
+    if screen.contains("Printers") {
+      expect app.game == before.game and app.selected == before.selected and app.page == before.page
+    } else if not screen.contains("Word bank") {
+      expect app == before
+    }
+  }
+}
+
 test "the rules take no edits, and closing them does nothing else" {
   expect screen_after("?").contains("left at a fork")
   expect screen_after("?1n{each("\r", " ", "?", "\x1b")}") == screen_after("")
