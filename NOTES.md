@@ -32,4 +32,5 @@ SPEC.md is silent on these, so each has an answer that the owner may want to cha
 - Turning to a page selects its first underlined word, even if the page was opened before.
 - Enter after a win goes to the next unsolved page, round the end of the book, or stays if there's
   none.
+- While the window is too small, q quits and the game's other keys do nothing.
 - Nothing is saved when the program ends. A seed always gives the same puzzles, and the default is 1.

@@ -26,18 +26,25 @@ const arrows: List<(Key, Direction)> = [
 // This runs again after every key or timer, so it changes the state only inside a handler.
 pub fn show(edit app: App) {
   if ui.is_pressed(:char('q')) { ui.quit() }
+  ui.with_size((width, height) => {
+    if width < columns or height < rows {
+      // Only q works here, since the player couldn't see what another key did.
+      ui.label("The window is too small.")
+      ui.label("It needs {columns} by {rows}.")
+    } else {
+      play(edit app)
+    }
+  })
+}
+
+fn play(edit app: App) {
   if app.shows_help { handle_help_keys(edit app) } else { handle_keys(edit app) }
 
   // The timer's only job is to make the view run again.
   _ = ui.every("rain", beat_time)
   beat = ui.elapsed().ms() / beat_time.ms()
   ui.canvas((edit frame) => {
-    if frame.columns < columns or frame.rows < rows {
-      frame.put(0, 0, "The window is too small.", palette.plain)
-      frame.put(0, 1, "It needs {columns} by {rows}.", palette.plain)
-    } else {
-      frame.put_frame((frame.columns - columns) / 2, (frame.rows - rows) / 2, draw(app, beat))
-    }
+    frame.put_frame((frame.columns - columns) / 2, (frame.rows - rows) / 2, draw(app, beat))
   })
 }
 

@@ -151,6 +151,28 @@ test "a window that's too small doesn't play the game unseen" {
   expect app.solved.is_empty() and app.game.changes_left() == 1 and app.shows_help
 }
 
+test "q quits a window that's too small" {
+  var app = playing(sample_level()), session = ui.Session.new((40, 10))
+  session.send_keys("q")
+  _ = render(edit session, edit app)
+  expect session.has_quit()
+}
+
+test "keys stop as the window shrinks, and work again as soon as it grows" {
+  var app = playing(sample_level()), session = ui.Session.new((80, 24))
+  session.send_keys(right)
+  _ = render(edit session, edit app)
+
+  session.resize(each((77, 24), (80, 21)))
+  session.send_keys("3n")
+  _ = render(edit session, edit app)
+
+  session.resize((80, 24))
+  session.send_keys("2")
+  expect render(edit session, edit app).text() == screen_after("{right}2")
+  expect session.next_timeout() == beat_time
+}
+
 test "the status says why a paragraph hasn't won" {
   expect screen_after("").contains("Flowers watered: 0 of 1. Rain is getting in the ink!")
   expect screen_after("{right}2").contains("Flowers watered: 1 of 1. Rain is getting in the ink!")
