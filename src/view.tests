@@ -109,6 +109,10 @@ test "a digit or the space bar swaps a word, which can be taken back in four way
   expect screen_after("{right}{swap}{each("0", "\x7f", "u", "r")}") == screen_after(right)
 }
 
+test "Backspace puts a word back on a terminal that sends it as Ctrl-H" {
+  expect screen_after("{right}2\x08") == screen_after(right)
+}
+
 test "a refusal is explained until the next key" {
   expect screen_after(each("2", "9")).contains("no such word")
   expect not screen_after("2{right}").contains("no such word")
