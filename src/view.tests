@@ -113,6 +113,23 @@ test "Backspace puts a word back on a terminal that sends it as Ctrl-H" {
   expect screen_after("{right}2\x08") == screen_after(right)
 }
 
+// Each row has the keys that lead up to one, and then what different terminals send for it.
+test "a key does the same, however the terminal sends it" {
+  (before, usual, other) = each(
+    ("", left, "\x1bOD"),
+    ("", right, "\x1bOC"),
+    (down, up, "\x1bOA"),
+    ("", down, "\x1bOB"),
+    ("1", "\r", "\x1bOM"),
+    ("?", "\r", "\x1bOM"),
+    ("{right}2", "\x7f", "\x08"),
+  )
+
+  expected = frame_after("{before}{usual}").runs()
+  expect expected != frame_after(before).runs()
+  expect frame_after("{before}{other}").runs() == expected
+}
+
 test "a refusal is explained until the next key" {
   expect screen_after(each("2", "9")).contains("no such word")
   expect not screen_after("2{right}").contains("no such word")
