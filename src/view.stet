@@ -64,7 +64,7 @@ fn handle_keys(edit app: App) {
   }
 
   if ui.is_pressed(:char(' ')) { app.reword(:cycle) }
-  if ui.is_pressed(:backspace) or ui.is_pressed(:char('0')) { app.reword(:restore) }
+  if is_backspace_pressed() or ui.is_pressed(:char('0')) { app.reword(:restore) }
   if ui.is_pressed(:char('h')) { app.hint() }
   if ui.is_pressed(:char('u')) { app.undo() }
   if ui.is_pressed(:char('r')) { app.restart() }
@@ -72,6 +72,11 @@ fn handle_keys(edit app: App) {
   if ui.is_pressed(:char('n')) { app.turn(1) }
   if ui.is_pressed(:char('p')) { app.turn(-1) }
   if ui.is_pressed(:char('?')) { app.shows_help = true }
+}
+
+// Some terminals send Backspace as Ctrl-H.
+fn is_backspace_pressed() -> Bool {
+  ui.is_pressed(:backspace) or ui.is_pressed(:char('h'), mods: :ctrl)
 }
 
 fn draw(app: App, beat: Int) -> Frame {
