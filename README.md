@@ -75,9 +75,8 @@ shorter way misses none (src/level.stet, src/builder.stet, src/solver.stet).
 **Only tested**
 - That the builder finds a level at all. It tries until it does, and isn't proved to end. All twelve
   pages are built with a few seeds, and the first five with generated ones.
-- That a bank has no word twice and none that's in a blank of the opening, and that a page meant to
-  have a fork has one. That the inkwell rules out a wording that would otherwise win is tested on the
-  first five pages.
+- That a bank has no word twice and none that's in a blank of the opening, that a page meant to have
+  a fork has one, and that the inkwell rules out a wording that would otherwise win.
 - Which key does what, and where the arrows go. One test wins all twelve pages by keys.
 - The screen. On every page, tests read back the words, the highlight, each mark of the rain, the
   garden, the bank and the status line, and compare them with the game. Nothing checks how the

@@ -51,14 +51,22 @@ fn check_changes(built: Level, recipe: Recipe) {
   expect solver.solutions(built.puzzle, stated - 1).is_empty()
 }
 
+// The inkwell spoils some wording that waters every flower.
+fn check_inkwell(puzzle: Puzzle) {
+  without_inkwell = Puzzle { ..puzzle, garden: Garden { ..puzzle.garden, inkwell: 99 } }
+  rivals = solver.solutions(without_inkwell, puzzle.max_changes)
+  expect rivals.any(rival => not puzzle.is_won_by(rival))
+}
+
 fn check_page(page: Size, seed: u64) {
   built = level(page, seed)
   check_garden(built, recipes[page])
   check_bank(built.puzzle, recipes[page])
   check_changes(built, recipes[page])
+  check_inkwell(built.puzzle)
 }
 
-test "every page opens dry, has room for its garden and takes exactly its stated changes" {
+test "every page opens dry, has a garden that fits and matters, and takes all its stated changes" {
   set_time_limit(120s)
   check_page(each(0..recipes.size), each(u64(1), u64(2)))
 }
@@ -81,14 +89,6 @@ test "the inkwell's cloud doesn't water a flower of the opening" {
 test "the inkwell's cloud doesn't open a shorter way to win" {
   set_time_limit(120s)
   check_page(10, 18)
-}
-
-test "the inkwell spoils a wording that waters every flower" (page: EarlyPage, seed: u64) {
-  set_time_limit(120s)
-  puzzle = level(page, seed).puzzle
-  without_inkwell = Puzzle { ..puzzle, garden: Garden { ..puzzle.garden, inkwell: 99 } }
-  rivals = solver.solutions(without_inkwell, puzzle.max_changes)
-  expect rivals.any(rival => not puzzle.is_won_by(rival))
 }
 
 // If this changes, so have the puzzles of a seed that someone shared, and the chosen seeds above
