@@ -129,6 +129,7 @@ pub fn App.reword(edit self, change: Edit) {
 // The first hint selects a word to change, and a second one says what to put there.
 pub fn App.hint(edit self) {
   claim @game == old @game  // Hints are free.
+  claim if not @game.is_won() { @game.slot_to_mend() == @selected }
 
   if @game.is_won() { return }
   @selected = @game.slot_to_mend() else panic("the hidden paragraph wins")
