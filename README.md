@@ -52,10 +52,10 @@ right. If there's none, it soaks in. Each page says how many words you may chang
   two places, and the changes never exceed the stated number (src/puzzle.stet, src/game.stet).
 - The rules refuse a word that fits only if it would take one more change than is left. Placing it
   changes no other word, except where it was moved from, and a refusal changes nothing. One undo
-  takes back exactly one swap, put-back or restart (src/game.stet). Which word Space tries next is
-  only tested.
-- The word that's chosen for a hint differs from the hidden paragraph's, and mending it never takes
-  a change that you haven't got (src/game.stet). What the hint then says is only tested.
+  takes back exactly one swap, put-back or restart (src/game.stet). That your edits and undos reach
+  these rules, for the word that's selected, is only tested. So is Space's search for the next word.
+- The word that a hint selects differs from the hidden paragraph's, and mending it never takes
+  a change that you haven't got (src/game.stet, src/app.stet). What it then says is only tested.
 - A paragraph wins exactly when rain lands on every flower and none lands on the inkwell
   (src/garden.stet).
 - With any seed, a page has one more cloud than flowers, and there's a free column between any two
@@ -63,9 +63,10 @@ right. If there's none, it soaks in. Each page says how many words you may chang
   they're all on the page, and drawn in those columns, is only tested.
 - A page that's opened for the first time is built from the game's seed, and turning the page loses
   no page's words or undo history. Going on after a win leads to the next unsolved page, round the
-  end of the book (src/app.stet). That `--seed` sets that seed is only tested.
-- A page that's won ignores swaps. Any swap that wins earns the page its star, no page gets one
-  without a win, and no star is taken away (src/app.stet).
+  end of the book (src/app.stet). That `--seed` sets that seed, and that the builder's random choices
+  depend on it, is only tested.
+- A page that's won ignores swaps and put-backs. Any swap that wins earns the page its star, no page
+  gets one without a win, and no star is taken away (src/app.stet).
 
 **Checked whenever a level is built:** its hidden paragraph keeps to the bank and to the stated
 number of changes, and wins. Its opening waters no flower, and no wording wins in fewer changes.
@@ -77,7 +78,8 @@ shorter way misses none (src/level.stet, src/builder.stet, src/solver.stet).
   pages are built with a few seeds, and the first five with generated ones.
 - That a bank has no word twice and none that's in a blank of the opening, that a page meant to have
   a fork has one, and that the inkwell rules out a wording that would otherwise win.
-- Which key does what, and where the arrows go. One test wins all twelve pages by keys.
+- Which key does what, where the arrows go, and that no key changes a page that's out of sight. One
+  test wins all twelve pages by keys.
 - The screen. On every page, tests read back the words, the highlight, each mark of the rain, the
   garden, the bank and the status line, and compare them with the game. Nothing checks how the
   colors look.
