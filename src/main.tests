@@ -20,6 +20,15 @@ test "q quits, and the terminal is put back" {
   expect Stdout.out.contains("Printers") and Stdout.out.contains("Drops")
 }
 
+test "a stray q after a win doesn't end the game" {
+  run_as_written()
+  Stdin.after(1s, "\r ")
+  Stdin.after(2s, "q")
+  Stdin.after(3s, "\x03")
+  expect main() == 130
+  expect Stdout.out.contains("Quit and lose your progress?")
+}
+
 test "Ctrl-C isn't a success" {
   run_as_written()
   Stdin.after(1s, "\x03")
