@@ -1,4 +1,5 @@
 // A Session runs the view with no terminal.
+import ./app { sample_book }
 import ./cells
 import ./level { Level }
 import ./samples { sample_level }
@@ -367,4 +368,88 @@ test "q quits from the rules, a page or a win" {
   session.send_keys("q")
   _ = render(edit session, edit app)
   expect session.has_quit()
+}
+
+const question = "Quit and lose your progress? Press y to quit, or any other key to stay."
+
+// Returns an app that's past its title page, and has no page to build.
+fn playing_sample_book() -> App {
+  var app = sample_book()
+  app.shows_help = false
+  app
+}
+
+fn press(edit session: ui.Session, edit app: App, keys: Str) -> Frame {
+  session.send_keys(keys)
+  render(edit session, edit app)
+}
+
+// Reads the question across the lines that it's wrapped to.
+fn asks(frame: Frame) -> Bool { frame.text().words().list().join(" ").contains(question) }
+
+// The keys are each one that the view listens for, and each that a terminal sends as one byte.
+test "no single key ends a game that has something to lose" {
+  var app = playing_sample_book(), session = ui.Session.new((78, 22))
+  _ = press(edit session, edit app, each("1", "1u", "{right}2", "{right}20", "{right}2n", "1u?"))
+  session.resize(each((78, 22), (40, 10)))
+  _ = render(edit session, edit app)
+
+  for event in session.active_events() {
+    var tried_app = copy app, tried_session = copy session
+    tried_session.send_event(event)
+    _ = render(edit tried_session, edit tried_app)
+    expect not tried_session.has_quit()
+  }
+
+  for byte in u8(0)..128 {
+    var tried_app = copy app, tried_session = copy session
+    _ = press(edit tried_session, edit tried_app, "{Char(byte)}")
+    expect not tried_session.has_quit()
+  }
+}
+
+type Move = press(Keypress) | hint | next | previous | rules
+
+table keys_of(move: Move) -> Text {
+  :press(keypress) => bytes_of(keypress)
+  :hint            => "h"
+  :next            => "n"
+  :previous        => "p"
+  :rules           => "?"
+}
+
+fn would_undo(take game: Game) -> Bool {
+  before = copy game.wording
+  game.undo()
+  game.wording != before
+}
+
+test "q asks just when there's something to lose, y quits, and any other key changes nothing" (
+  moves: [Move],
+  width: Width,
+  height: Height,
+  key: Key,
+) {
+  var app = playing_sample_book(), session = ui.Session.new((78, 22))
+  var has_won = false, has_undo = [false; 12]
+  for move in moves {
+    _ = press(edit session, edit app, keys_of(move))
+    if app.game.is_won() { has_won = true }
+    has_undo[app.page] = would_undo(app.game)
+  }
+
+  session.resize((width, height))
+  screen = render(edit session, edit app).runs()
+  before = copy app
+  asked = press(edit session, edit app, "q")
+  if not has_won and not has_undo.has(true) {
+    expect session.has_quit()
+    return
+  }
+
+  expect asks(asked) and not session.has_quit()
+  session.send_event(:key(key, :plain))
+  answered = render(edit session, edit app)
+  expect session.has_quit() == (key is :char('y' | 'Y'))
+  if not session.has_quit() { expect answered.runs() == screen and app == before }
 }
