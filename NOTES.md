@@ -1,8 +1,6 @@
 # Notes
 
 ## Open questions
-- **Should quitting ask first, or save?** It does neither. One press of q, which is next to 1 and 2,
-  drops every star and every page's words.
 - **Should a page that's won still offer swaps?** Its bank stays lit and lists "0 put back", but those
   keys do nothing and give no message. It could dim the bank, or let the player go on editing.
 
@@ -14,6 +12,9 @@
 4. No word gets into the paragraph unless it's from the level's bank.
 5. I win exactly when every flower is watered and the inkwell is dry.
 6. Every level can be solved within its stated number of word changes.
+7. Apart from Ctrl-C, no single key ends a game in which I have something to lose, and choosing to
+   stay changes nothing. I have something to lose when I have a star, or any page has something to
+   undo.
 
 ## Other rules
 - The margin isn't a space. Only the single space between two words carries water, and the blank
@@ -36,6 +37,11 @@
 - Turning to a page selects its first underlined word, even if the page was opened before.
 - Enter after a win goes to the next unsolved page, round the end of the book, or stays if there's
   none.
-- While the window is too small, q quits and the game's other keys do nothing.
+- While the window is too small, q works as usual and the game's other keys do nothing.
+- The question that q asks takes the place of a page's status line, of the last line of the rules, or
+  of "The window is too small". In a narrow window it wraps, and as much shows as fits.
+- At the question, y or Y quits with status 0. Any other key, even q, only takes the question away.
+  Resizing, pasting and Ctrl-Z, which still suspends, leave it up.
+- Ctrl-C and signals end the game at once, with or without the question.
 - Nothing is saved when the program ends.
 - Every seed keeps its puzzles, from one version to the next. The default seed is 1.

@@ -38,7 +38,8 @@ right. If there's none, it soaks in. Each page says how many words you may chang
 | h | point to a word to change, and the second time, say what to put there |
 | Enter | go on after a win |
 | n, p | turn to the next or the previous page |
-| ?, q | show the rules, quit |
+| ? | show the rules |
+| q | quit. Nothing is saved, so if you have a star or anything to undo, it asks first, and y confirms |
 
 ## How sure it is
 **Proved,** for calls that return

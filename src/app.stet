@@ -18,6 +18,8 @@ pub type App {
   // What to tell the player, until she does something else.
   pub readonly notice: Notice? = none,
   pub shows_help: Bool = true,
+  // Whether the player is being asked if she really means to quit.
+  pub readonly is_asking: Bool = false,
 }
   // No star is ever taken away, and the set of puzzles never changes.
   claim every method { @solved.has_all(old @solved) and @seed == old @seed }
@@ -145,3 +147,13 @@ pub fn App.restart(edit self) {
   @notice = none
   @game.restart()
 }
+
+// Returns true if the game can end at once. If there's something to lose, it asks instead.
+pub fn App.try_to_quit(edit self) -> Bool {
+  has_progress =
+    not @solved.is_empty() or @game.can_undo() or @shelved.any((_, left) => left.can_undo())
+  @is_asking = has_progress
+  not has_progress
+}
+
+pub fn App.stay(edit self) { @is_asking = false }

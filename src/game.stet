@@ -123,6 +123,8 @@ pub fn Game.restart(edit self) {
   @adopt(@level.puzzle.opening())
 }
 
+pub fn Game.can_undo(self) -> Bool { not @past.is_empty() }
+
 pub fn Game.undo(edit self) {
   claim @level == old @level
   claim if (old @past).is_empty() {

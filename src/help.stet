@@ -39,5 +39,4 @@ pub fn draw(edit frame: Frame, beat: Int) {
   }
 
   for row, line in how_to_play.lines() { frame.put(0, 16 + row, line, palette.plain) }
-  frame.put(0, 21, "Press Enter to play, or q to quit.", palette.good)
 }

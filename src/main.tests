@@ -29,6 +29,28 @@ test "a stray q after a win doesn't end the game" {
   expect Stdout.out.contains("Quit and lose your progress?")
 }
 
+test "y quits from the question, and the terminal is put back" {
+  run_as_written()
+  Stdin.after(1s, "\r q")
+  Stdin.after(2s, each("y", "Y"))
+  expect main() == 0 and Terminal.mode is :normal
+}
+
+test "Ctrl-C and signals don't ask, or wait for an answer" {
+  run_as_written()
+  Stdin.after(1s, each("\r u", "\r uq"))
+  if each(true, false) {
+    Stdin.after(2s, "\x03")
+    expect main() == 130
+  } else {
+    Signals.after(2s, :term)
+    _ = main()
+    expect Signals.exit_signal == :term
+  }
+
+  expect Terminal.mode is :normal
+}
+
 test "Ctrl-C isn't a success" {
   run_as_written()
   Stdin.after(1s, "\x03")

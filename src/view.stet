@@ -16,6 +16,8 @@ const body_row = 2
 const side_column = scene.columns + 3
 const beat_time = 125ms
 
+const quit_question = "Quit and lose your progress? Press y to quit, or any other key to stay."
+
 const arrows: List<(Key, Direction)> = [
   (:left, :left),
   (:right, :right),
@@ -25,15 +27,36 @@ const arrows: List<(Key, Direction)> = [
 
 // This runs again after every key or timer, so it changes the state only inside a handler.
 pub fn show(edit app: App) {
-  if ui.is_pressed(:char('q')) { ui.quit() }
+  if app.is_asking {
+    handle_answer(edit app)
+  } else if ui.is_pressed(:char('q')) {
+    if app.try_to_quit() { ui.quit() }
+  }
+
+  // The game's keys don't work in a small window, since the player couldn't see what they did.
   ui.with_size((width, height) => {
-    if width < columns or height < rows {
-      // Only q works here, since the player couldn't see what another key did.
+    if width >= columns and height >= rows {
+      play(edit app)
+    } else if app.is_asking {
+      ui.text(quit_question, style: palette.bad)
+    } else {
       ui.label("The window is too small.")
       ui.label("It needs {columns} by {rows}.")
-    } else {
-      play(edit app)
     }
+  })
+}
+
+// The question takes each key before the game can.
+fn handle_answer(edit app: App) {
+  ui.intercept_keys(event => {
+    match event {
+      :key(:char('c' | 'z'), :ctrl) => return false  // term_ui ends or suspends the program.
+      :key(:char('y' | 'Y'), :plain) => ui.quit()
+      :key(_, _) => app.stay()
+      else => return false
+    }
+
+    true
   })
 }
 
@@ -83,6 +106,12 @@ fn draw(app: App, beat: Int) -> Frame {
   var frame = Frame.new((columns, rows))
   if app.shows_help {
     help.draw(edit frame, beat)
+    if app.is_asking {
+      frame.put(0, rows - 1, quit_question, palette.bad)
+    } else {
+      frame.put(0, rows - 1, "Press Enter to play, or q to quit.", palette.good)
+    }
+
     return frame
   }
 
@@ -174,7 +203,9 @@ fn describe(notice: Notice, game: Game, selected: Size) -> Text {
 
 fn draw_status(edit frame: Frame, app: App) {
   row = body_row + scene.rows
-  if app.game.is_won() {
+  if app.is_asking {
+    frame.put(0, row, quit_question, palette.bad)
+  } else if app.game.is_won() {
     next = if app.is_finished() {
       "That's the whole book. The End."
     } else {

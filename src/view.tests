@@ -8,6 +8,7 @@ const left = "\x1b[D"
 const right = "\x1b[C"
 const up = "\x1b[A"
 const down = "\x1b[B"
+const ctrl_c: u8 = 3
 
 fn render(edit session: ui.Session, edit app: App) -> Frame {
   session.render((edit provider) => with ui.View = edit provider { show(edit app) })
@@ -360,12 +361,13 @@ test "the rules take no edits, and closing them does nothing else" {
   expect screen_after("?1n{each("\r", " ", "?", "\x1b")}") == screen_after("")
 }
 
-test "q quits from the rules, a page or a win" {
+test "q quits from the rules or a page, and q and then y from a win" {
   var app = playing(sample_level()), session = ui.Session.new((80, 24))
-  session.send_keys(each("?", "", "1"))
+  (before, keys) = each(("?", "q"), ("", "q"), ("1q", "y"), ("1q", "Y"))
+  session.send_keys(before)
   _ = render(edit session, edit app)
   expect not session.has_quit()
-  session.send_keys("q")
+  session.send_keys(keys)
   _ = render(edit session, edit app)
   expect session.has_quit()
 }
@@ -388,7 +390,7 @@ fn press(edit session: ui.Session, edit app: App, keys: Str) -> Frame {
 fn asks(frame: Frame) -> Bool { frame.text().words().list().join(" ").contains(question) }
 
 // The keys are each one that the view listens for, and each that a terminal sends as one byte.
-test "no single key ends a game that has something to lose" {
+test "no single key but Ctrl-C ends a game that has something to lose" {
   var app = playing_sample_book(), session = ui.Session.new((78, 22))
   _ = press(edit session, edit app, each("1", "1u", "{right}2", "{right}20", "{right}2n", "1u?"))
   session.resize(each((78, 22), (40, 10)))
@@ -404,7 +406,7 @@ test "no single key ends a game that has something to lose" {
   for byte in u8(0)..128 {
     var tried_app = copy app, tried_session = copy session
     _ = press(edit tried_session, edit tried_app, "{Char(byte)}")
-    expect not tried_session.has_quit()
+    expect tried_session.has_quit() == (byte == ctrl_c)
   }
 }
 
@@ -452,4 +454,54 @@ test "q asks just when there's something to lose, y quits, and any other key cha
   answered = render(edit session, edit app)
   expect session.has_quit() == (key is :char('y' | 'Y'))
   if not session.has_quit() { expect answered.runs() == screen and app == before }
+}
+
+test "a key that stays does nothing else, whatever it usually does" {
+  var app = playing_sample_book(), session = ui.Session.new((78, 22))
+  screen = press(edit session, edit app, each("{right}2h", "{right}21", "1", "1?")).runs()
+  before = copy app
+  for event in session.active_events() {
+    expect asks(press(edit session, edit app, "q"))
+    session.send_event(event)
+    expect render(edit session, edit app).runs() == screen and app == before
+  }
+
+  // These are Escape, Ctrl-L, Ctrl-Y, Alt-Y, Shift-Tab, F1 and a letter that isn't ASCII.
+  for keys in ["\x1b", "\x0c", "\x19", "\x1by", "\x1b[Z", "\x1bOP", "é"] {
+    expect press(edit session, edit app, "q{keys}").runs() == screen and app == before
+  }
+
+  expect not session.has_quit()
+}
+
+test "a paste isn't an answer" {
+  expect screen_after("1q\x1b[200~y\x1b[201~") == screen_after("1q")
+}
+
+test "the question replaces only the status line, or the last line of the rules" {
+  (keys, row) = each(("{right}2", 19), ("{right}2hh", 19), ("1", 19), ("1?", 22))
+  var lines = screen_after(keys).lines().map(line => "{line}")
+  lines[row] = " {question}"
+  expect screen_after("{keys}q").lines().join("\n") == lines.join("\n")
+}
+
+test "the question outlasts any resize, and is whole wherever there's room" (
+  width: u8,
+  height: u8,
+) {
+  var app = playing(sample_level()), session = ui.Session.new((80, 24))
+  asked = press(edit session, edit app, "1q").text()
+  session.resize((Int(width), Int(height)))
+  resized = render(edit session, edit app)
+  if (width >= 9 and height >= 11) or (width >= 40 and height >= 2) { expect asks(resized) }
+
+  session.resize((80, 24))
+  expect render(edit session, edit app).text() == asked and not session.has_quit()
+}
+
+test "a tiny window shows the start of the question" {
+  var app = playing(sample_level()), session = ui.Session.new((80, 24))
+  _ = press(edit session, edit app, "1")
+  session.resize((10, 3))
+  expect press(edit session, edit app, "q").text() == "Quit and\nlose your\nprogress?…"
 }
