@@ -505,3 +505,10 @@ test "a tiny window shows the start of the question" {
   session.resize((10, 3))
   expect press(edit session, edit app, "q").text() == "Quit and\nlose your\nprogress?…"
 }
+
+test "a won page doesn't light words that can't be swapped in" {
+  var app = App.new(1), session = ui.Session.new((78, 22))
+  won = press(edit session, edit app, "\r ")
+  expect not won.text().contains("+5") and not won.text().contains("put back")
+  expect press(edit session, edit app, right).runs() == won.runs()
+}
