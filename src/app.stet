@@ -104,6 +104,8 @@ pub fn App.go_on(edit self) {
 }
 
 pub fn App.move(edit self, direction: Direction) {
+  claim if (old @game).is_won() { @selected == old @selected }
+
   @notice = none
   stops = @game.level.puzzle.open_slots()
   @selected = cursor.move(stops, typeset.spans(@game.lines()), @selected, direction)
@@ -131,7 +133,7 @@ pub fn App.reword(edit self, change: Edit) {
 // The first hint selects a word to change, and a second one says what to put there.
 pub fn App.hint(edit self) {
   claim @game == old @game  // Hints are free.
-  claim if not @game.is_won() { @game.slot_to_mend() == @selected }
+  claim if @game.is_won() { identical(self, old self) } else { @game.slot_to_mend() == @selected }
 
   if @game.is_won() { return }
   @selected = @game.slot_to_mend() else panic("the hidden paragraph wins")

@@ -512,3 +512,51 @@ test "a won page doesn't light words that can't be swapped in" {
   expect not won.text().contains("+5") and not won.text().contains("put back")
   expect press(edit session, edit app, right).runs() == won.runs()
 }
+
+const usual_foot = """
+  arrows choose a word   1-9 swap it   space try the next   0 put it back
+  u undo   r restart   h hint   n/p turn the page   ? rules   q quit
+  """
+
+const won_foot = """
+  This page is won. Press u or r to change its words again.
+  u undo   r restart   n/p turn the page   ? rules   q quit
+  """
+
+// In a window of 78 by 22, a page offers edits exactly while it isn't won.
+fn check_offers(frame: Frame, game: Game) {
+  expect frame.text().lines()[20..].join("\n") == if game.is_won() { won_foot } else { usual_foot }
+
+  bank = game.level.puzzle.bank
+  lines = cells.of(frame)[6..18].map(row => row[side_column..].filter(cell => cell.mark != " "))
+  expect lines.any(line => line.any(cell => not cell.style.dim)) == not game.is_won()
+  if not game.is_won() { return }
+
+  expect lines[bank.size..].all(line => line.is_empty())
+  for choice, entry in bank {
+    note = if game.wording.has(choice) { "used" } else { "" }
+    expect lines[choice].map(cell => cell.mark).join("")
+      == "{choice + 1}{entry.word}{entry.kind.name}{note}"
+  }
+}
+
+fn check_locked(edit session: ui.Session, edit app: App) {
+  screen = render(edit session, edit app).runs()
+  before = copy app
+  for keys in [left, right, up, down, "1", "2", "3", "9", " ", "0", "\x7f", "\x08", "h"] {
+    expect press(edit session, edit app, keys).runs() == screen and app == before
+  }
+}
+
+test "however a page came to be won, it's locked and looks it, until it stops winning" (
+  moves: [Move],
+) {
+  var app = playing_sample_book(), session = ui.Session.new((78, 22))
+  _ = press(edit session, edit app, each("", "1", "1r", "1n"))
+  for move in moves {
+    frame = press(edit session, edit app, keys_of(move))
+    if app.shows_help { continue }
+    check_offers(frame, app.game)
+    if app.game.is_won() { check_locked(edit session, edit app) }
+  }
+}
