@@ -1,8 +1,7 @@
 # Notes
 
 ## Open questions
-- **Should a page that's won still offer swaps?** Its bank stays lit and lists "0 put back", but those
-  keys do nothing and give no message. It could dim the bank, or let the player go on editing.
+None.
 
 ## What must always hold
 1. Water moves only through spaces, one line at a time, directly or diagonally down.
@@ -15,6 +14,7 @@
 7. Apart from Ctrl-C, no single key ends a game in which I have something to lose, and choosing to
    stay changes nothing. I have something to lose when I have a star, or any page has something to
    undo.
+8. A won page offers no swap, put-back or hint.
 
 ## Other rules
 - The margin isn't a space. Only the single space between two words carries water, and the blank
@@ -31,8 +31,9 @@
 - No page can be won in fewer changes than it states.
 - Clouds never touch one another, and nor do the pots and the inkwell.
 - Placing a bank word that's in use moves it, and its old place gets its opening word back.
-- A page that's won ignores swaps and put-backs until it's undone or restarted, and keeps its star
-  after that.
+- While a page's paragraph wins, it ignores the arrows, swaps, put-backs and hints. Its whole bank is
+  dim, with "used" but no letter counts and no "put back" line. Its foot says that it's won, and
+  leaves out "h hint". Once u or r makes it stop winning, it plays as usual, and keeps its star.
 - Every page is open from the start, and stays as it was left. Hints are free.
 - Turning to a page selects its first underlined word, even if the page was opened before.
 - Enter after a win goes to the next unsolved page, round the end of the book, or stays if there's

@@ -26,7 +26,8 @@ It needs a UTF-8 terminal of at least 78 by 22.
     tmp/rain --seed 7    # the same stories with other words, and so other puzzles
 
 A drop falls into the space directly below it, or else the one to its left, or else the one to its
-right. If there's none, it soaks in. Each page says how many words you may change.
+right. If there's none, it soaks in. Each page says how many words you may change. A page that
+you've won is locked until you undo or restart it.
 
 | Key | What it does |
 |-|-|

@@ -107,6 +107,7 @@ pub fn App.move(edit self, direction: Direction) {
   claim if (old @game).is_won() { @selected == old @selected }
 
   @notice = none
+  if @game.is_won() { return }
   stops = @game.level.puzzle.open_slots()
   @selected = cursor.move(stops, typeset.spans(@game.lines()), @selected, direction)
 }

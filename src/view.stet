@@ -120,19 +120,23 @@ fn draw(app: App, beat: Int) -> Frame {
   frame.put_frame((scene.columns - page.columns) / 2, body_row, page)
   frame.put_frame(side_column, body_row, draw_bank(app.game, app.selected))
   draw_status(edit frame, app)
-  frame.put(
-    0,
-    rows - 2,
-    "arrows choose a word   1-9 swap it   space try the next   0 put it back",
-    palette.faint,
-  )
-  frame.put(
-    0,
-    rows - 1,
-    "u undo   r restart   h hint   n/p turn the page   ? rules   q quit",
-    palette.faint,
-  )
+  for row, line in foot(app.game.is_won()) { frame.put(0, rows - 2 + row, line, palette.faint) }
   frame
+}
+
+// Returns the two lines of keys at the foot of a page.
+fn foot(is_won: Bool) -> [Str; 2] {
+  if is_won {
+    [
+      "This page is won. Press u or r to change its words again.",
+      "u undo   r restart   n/p turn the page   ? rules   q quit",
+    ]
+  } else {
+    [
+      "arrows choose a word   1-9 swap it   space try the next   0 put it back",
+      "u undo   r restart   h hint   n/p turn the page   ? rules   q quit",
+    ]
+  }
 }
 
 // There's a mark for each page, which is a star once it's solved.
@@ -144,7 +148,8 @@ fn draw_heading(edit frame: Frame, app: App) {
   }
 }
 
-// Each word that fits the selected slot shows how many letters it would add.
+// Each word that fits the selected slot shows how many letters it would add. A page that's won
+// takes no edits, so it offers none.
 fn draw_bank(game: Game, selected: Size) -> Frame {
   var frame = Frame.new((columns - side_column, scene.rows))
   puzzle = game.level.puzzle
@@ -155,21 +160,22 @@ fn draw_bank(game: Game, selected: Size) -> Frame {
 
   frame.put(0, 3, "Word bank", palette.strong)
   current = puzzle.word_at(game.wording, selected)
+  is_open = not game.is_won()
   for choice, entry in puzzle.bank {
-    fits = puzzle.fits(selected, choice)
+    is_lit = is_open and puzzle.fits(selected, choice)
     note = if game.wording.has(choice) {
       "used"
-    } else if fits {
+    } else if is_lit {
       signed(entry.word.size - current.size)
     } else {
       ""
     }
 
     line = "{choice + 1} {entry.word.pad_end(11)}{entry.kind.name.pad_end(9)}{note}"
-    frame.put(0, 4 + choice, line, if fits { palette.plain } else { palette.faint })
+    frame.put(0, 4 + choice, line, if is_lit { palette.plain } else { palette.faint })
   }
 
-  if game.wording[selected] is not none {
+  if is_open and game.wording[selected] is not none {
     opening = puzzle.slots[selected].word
     line = "0 {opening.pad_end(11)}put back {signed(opening.size - current.size)}"
     frame.put(0, 5 + puzzle.bank.size, line, palette.plain)

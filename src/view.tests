@@ -257,7 +257,8 @@ fn check_screen(screen: Text, app: App) {
   picture = scene.draw(app.game, app.selected, 0).text()
   expect picture.lines().all(line => screen.contains(line))
   for choice, entry in puzzle.bank { expect screen.contains("{choice + 1} {entry.word} ") }
-  expect screen.contains("put back") == (app.game.wording[app.selected] is not none)
+  expect screen.contains("put back")
+    == (app.game.wording[app.selected] is not none and not app.game.is_won())
 
   used = app.game.wording.count(choice => choice is not none)
   expect screen.contains("{used} of {puzzle.max_changes} used")
@@ -279,7 +280,9 @@ test "the bank and the status agree with the picture, on every page" {
   }
 
   follow_hints(edit session, edit app)
-  check_screen(render(edit session, edit app).text(), app)
+  won = render(edit session, edit app)
+  check_screen(won.text(), app)
+  check_offers(won, app.game)
 }
 
 test "the whole book can be won from the keyboard" {
