@@ -563,3 +563,107 @@ test "however a page came to be won, it's locked and looks it, until it stops wi
     if app.game.is_won() { check_locked(edit session, edit app) }
   }
 }
+
+// The rest of these tests play seed 1 from its title page, in the smallest window that fits.
+fn new_game() -> (ui.Session, App) { (ui.Session.new((78, 22)), App.new(1)) }
+
+fn status(frame: Frame) -> Text { frame.text().lines()[18] }
+
+fn selected_word(frame: Frame) -> Text? {
+  cells.styled(frame, style => style.reverse and style.underline).first()
+}
+
+// Returns the lines of the bank, or just its lit ones, with single spaces.
+fn bank_lines(frame: Frame, only_lit: Bool = false) -> List<Text> {
+  cells.of(frame)[6..18]
+    .map(row => row[side_column..].filter(cell => not (only_lit and cell.style.dim)))
+    .map(row => row.map(cell => cell.mark).join("").words().list().join(" "))
+    .filter(line => not line.is_empty())
+}
+
+test "q quits at once if nothing was changed, or it was all undone" {
+  var (session, app) = new_game()
+  _ = press(edit session, edit app, each("\r{right}hn", "\r{right}1u"))
+  expect not session.has_quit()
+  _ = press(edit session, edit app, "q")
+  expect session.has_quit()
+}
+
+test "a swap is worth a question, and 0 or q only takes that away" {
+  var (session, app) = new_game()
+  asked = press(edit session, edit app, "\r{right}1q")
+  expect status(asked) == question and selected_word(asked) == "thimble"
+
+  for keys in ["0", "qq"] {
+    stayed = press(edit session, edit app, keys)
+    expect status(stayed) == "Flowers watered: 1 of 1. Rain is getting in the ink!"
+    expect selected_word(stayed) == "thimble" and not session.has_quit()
+  }
+
+  _ = press(edit session, edit app, "qy")
+  expect session.has_quit()
+}
+
+test "an undo on another page is worth a question" {
+  var (session, app) = new_game()
+  asked = press(edit session, edit app, "\r{right}1rnq")
+  expect asks(asked) and asked.text().starts_with("Page 2:")
+  stayed = press(edit session, edit app, "n")
+  expect not asks(stayed) and stayed.text().starts_with("Page 2:")
+}
+
+test "a star alone is worth a question" {
+  var (session, app) = new_game()
+  expect asks(press(edit session, edit app, "\r uq")) and not app.game.can_undo()
+}
+
+test "Enter takes the question away, and leaves the rules up" {
+  var (session, app) = new_game()
+  expect asks(press(edit session, edit app, "\r ?q"))
+  stayed = press(edit session, edit app, "\r")
+  expect not asks(stayed) and stayed.text().contains("Printers")
+  expect stayed.text().ends_with("Press Enter to play, or q to quit.")
+}
+
+test "a question that's asked in a small window is still up in a large one" {
+  var (session, app) = new_game()
+  _ = press(edit session, edit app, "\r ")
+  session.resize((40, 10))
+  expect asks(press(edit session, edit app, "q"))
+  session.resize((78, 22))
+  expect status(render(edit session, edit app)) == question
+  stayed = press(edit session, edit app, "u").text()
+  expect stayed.contains("Every flower is watered") and stayed.contains("slept│under")
+}
+
+fn check_first_page_is_locked(edit session: ui.Session, edit app: App) {
+  frame = render(edit session, edit app)
+  expect bank_lines(frame) == ["1 thimble thing", "2 slept deed used", "3 daydreamed deed"]
+  expect bank_lines(frame, only_lit: true).is_empty() and frame.text().ends_with(won_foot)
+  expect status(frame) == "Every flower is watered, and the ink is dry! Press Enter to go on."
+  check_locked(edit session, edit app)
+}
+
+test "undo opens a won page as it was, with its star" {
+  var (session, app) = new_game()
+  _ = press(edit session, edit app, "\r ")
+  check_first_page_is_locked(edit session, edit app)
+
+  undone = press(edit session, edit app, "u")
+  expect selected_word(undone) == "wept"
+  expect bank_lines(undone, only_lit: true) == ["2 slept deed +1", "3 daydreamed deed +6"]
+  expect undone.text().ends_with(usual_foot) and undone.text().contains("* · ·")
+}
+
+test "a page is locked whenever it wins, after turning back to it or undoing a restart" {
+  var (session, app) = new_game()
+  second = press(edit session, edit app, "\r n")
+  expect not bank_lines(second, only_lit: true).is_empty() and second.text().ends_with(usual_foot)
+
+  _ = press(edit session, edit app, "p")
+  check_first_page_is_locked(edit session, edit app)
+  restarted = press(edit session, edit app, "r")
+  expect selected_word(restarted) == "wept" and restarted.text().ends_with(usual_foot)
+  _ = press(edit session, edit app, "u")
+  check_first_page_is_locked(edit session, edit app)
+}
