@@ -67,8 +67,13 @@ you've won is locked until you undo or restart it.
   no page's words or undo history. Going on after a win leads to the next unsolved page, round the
   end of the book (src/app.stet). That `--seed` sets that seed, and that the builder's random choices
   depend on it, is only tested.
-- A page that's won ignores swaps and put-backs. Any swap that wins earns the page its star, no page
-  gets one without a win, and no star is taken away (src/app.stet).
+- A page that's won ignores swaps, put-backs and hints, and the arrows don't move its selection. Any
+  swap that wins earns the page its star, no page gets one without a win, and no star is taken away
+  (src/app.stet). That it looks locked is only tested.
+- The rules let you quit without a question exactly when you have no star and no page has anything to
+  undo, and then no page has a changed word. Asking and staying change nothing but the question
+  (src/app.stet, src/game.stet). That q goes by these rules, that only y or Y then quits, and that no
+  other key but Ctrl-C ends the game, is only tested.
 
 **Checked whenever a level is built:** its hidden paragraph keeps to the bank and to the stated
 number of changes, and wins. Its opening waters no flower, and no wording wins in fewer changes.
@@ -83,5 +88,5 @@ shorter way misses none (src/level.stet, src/builder.stet, src/solver.stet).
 - Which key does what, where the arrows go, and that no key changes a page that's out of sight. One
   test wins all twelve pages by keys.
 - The screen. On every page, tests read back the words, the highlight, each mark of the rain, the
-  garden, the bank and the status line, and compare them with the game. Nothing checks how the
-  colors look.
+  garden, the bank and the status line, and compare them with the game. They also read the foot, and
+  the question that q asks, in windows of many sizes. Nothing checks how the colors look.

@@ -24,6 +24,9 @@ pub type App {
   // No star is ever taken away, and the set of puzzles never changes.
   claim every method { @solved.has_all(old @solved) and @seed == old @seed }
 
+  // The open page is never on the shelf as well.
+  claim not @shelved.has(@page)
+
   // A star is only ever given to the open page, while its paragraph wins.
   claim every method {
     every page in @solved {
@@ -153,10 +156,27 @@ pub fn App.restart(edit self) {
 
 // Returns true if the game can end at once. If there's something to lose, it asks instead.
 pub fn App.try_to_quit(edit self) -> Bool {
+  claim result
+    == (@solved.is_empty()
+      and (every page: Size {
+        if @game_on(page) is some(opened) { not opened.can_undo() }
+      }))
+
+  claim identical(self, App { ..old self, is_asking: not result })
+
+  // No changed word is lost without a question.
+  claim every page: Size {
+    if result and @game_on(page) is some(opened) { opened.wording.all(entry => entry is none) }
+  }
+
   has_progress =
     not @solved.is_empty() or @game.can_undo() or @shelved.any((_, left) => left.can_undo())
   @is_asking = has_progress
   not has_progress
 }
 
-pub fn App.stay(edit self) { @is_asking = false }
+pub fn App.stay(edit self) {
+  claim identical(self, App { ..old self, is_asking: false })
+
+  @is_asking = false
+}

@@ -13,6 +13,9 @@ pub type Game {
   claim @level.puzzle.is_fair(@wording)
   claim every earlier in @past { @level.puzzle.is_fair(earlier) }
 
+  // Undo leads all the way back to the opening paragraph.
+  claim (if @past.is_empty() { @wording } else { @past[0] }).all(entry => entry is none)
+
 pub type Refusal = does_not_fit | no_changes_left | none_free
 
 pub fn Game.new(take level: Level) -> Game {
