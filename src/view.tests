@@ -477,8 +477,9 @@ test "a key that stays does nothing else, whatever it usually does" {
   expect not session.has_quit()
 }
 
-test "a paste isn't an answer" {
-  expect screen_after("1q\x1b[200~y\x1b[201~") == screen_after("1q")
+test "neither a paste nor Ctrl-Z is an answer" {
+  keys = each("\x1b[200~y\x1b[201~", "\x1a")
+  expect screen_after("1q{keys}") == screen_after("1q")
 }
 
 test "the question replaces only the status line, or the last line of the rules" {
