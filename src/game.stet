@@ -130,6 +130,7 @@ pub fn Game.can_undo(self) -> Bool { not @past.is_empty() }
 
 pub fn Game.undo(edit self) {
   claim @level == old @level
+  claim (old self).can_undo() == (self != old self)
   claim if (old @past).is_empty() {
     identical(self, old self)
   } else {
