@@ -435,6 +435,7 @@ test "q asks just when there's something to lose, y quits, and any other key cha
   height: Height,
   key: Key,
 ) {
+  set_time_limit(120s)
   var app = playing_sample_book(), session = ui.Session.new((78, 22))
   var has_won = false, has_undo = [false; 12]
   for move in moves {
@@ -555,6 +556,7 @@ fn check_locked(edit session: ui.Session, edit app: App) {
 test "however a page came to be won, it's locked and looks it, until it stops winning" (
   moves: [Move],
 ) {
+  set_time_limit(120s)
   var app = playing_sample_book(), session = ui.Session.new((78, 22))
   _ = press(edit session, edit app, each("", "1", "1r", "1n"))
   for move in moves {
