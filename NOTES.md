@@ -12,9 +12,15 @@ None.
 5. I win exactly when every flower is watered and the inkwell is dry.
 6. Every level can be solved within its stated number of word changes.
 7. Apart from Ctrl-C, no single key ends a game in which I have something to lose, and choosing to
-   stay changes nothing. I have something to lose when I have a star, or any page has something to
-   undo.
+   stay changes nothing. I have something to lose only while the game is "Not saved", and I have a
+   star or any page has something to undo.
 8. A won page offers no swap, put-back or hint.
+9. However the game ends, a book reopens exactly as it stood at one moment, no earlier than its last
+   screen of a page without "Not saved".
+10. Whatever a save holds, no page ever has a word from outside its bank or more changes than it
+    states, even after undoing.
+11. Playing one book never changes another's save.
+12. A save that the game hasn't read is never replaced, and a damaged one is kept unchanged.
 
 ## Other rules
 - The margin isn't a space. Only the single space between two words carries water, and the blank
@@ -44,5 +50,21 @@ None.
 - At the question, y or Y quits with status 0. Any other key, even q, only takes the question away.
   Resizing, pasting and Ctrl-Z, which still suspends, leave it up.
 - Ctrl-C and signals end the game at once, with or without the question.
-- Nothing is saved when the program ends.
-- Every seed keeps its puzzles, from one version to the next. The default seed is 1.
+- Every seed keeps its puzzles, from one version to the next.
+- A key that changes the stars, the open page or a page's words is saved before the screen shows it.
+  No other key writes anything, except that q tries a failed save again. Ctrl-C and y don't.
+- A book with a save skips the rules, and opens with its page's first underlined word selected.
+- The line under a page's title has the seed, and then any "Not saved" and its reason. The rules and
+  "The window is too small" show neither.
+- A save is damaged if it's empty, cut short, garbled or another seed's, or holds what no play could
+  lead to. Its book opens afresh on page 1, skipping the rules, and has no save until the next change.
+- The message about a damaged save goes at an arrow, a page turn, a hint or any key that edits, even
+  one that changes nothing.
+- If the folder can't be used at the start, the save can't be read or a damaged one can't be set
+  aside, the book starts afresh with the rules, and nothing is saved for that whole run.
+- A folder that opens, but turns out to take no writes, counts as a later write that fails.
+- If a book's save or its folder is deleted while the book is open, the next change saves it all
+  again. If another file takes the save's place, the game is "Not saved" until that file goes.
+- Without `--seed`, the book that was saved last opens even if its file has been deleted, and so
+  starts over. If it's open in another window, the game says so, and doesn't pick another.
+- A game with `--no-save` keeps nobody out of its book.
