@@ -6,7 +6,7 @@ import ./level { Level }
 import ./typeset
 
 pub type App {
-  seed: u64,
+  pub readonly seed: u64,
   pub readonly page: Size = 0,
   pub readonly game: Game,
   // The other pages that have been opened, as they were left.

@@ -142,6 +142,7 @@ fn foot(is_won: Bool) -> [Str; 2] {
 // There's a mark for each page, which is a star once it's solved.
 fn draw_heading(edit frame: Frame, app: App) {
   frame.put(0, 0, "Page {app.page + 1}: {book.recipes[app.page].title}", palette.strong)
+  frame.put(0, 1, "Seed {app.seed}", palette.faint)
   for page in 0..book.recipes.size {
     (mark, style) = if app.solved.has(page) { ("*", palette.good) } else { ("·", palette.plain) }
     frame.put(side_column + 2 * page, 0, mark, Style { ..style, reverse: page == app.page })

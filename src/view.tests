@@ -34,7 +34,7 @@ test "the whole screen, with a changed word selected" {
   expect screen_after("{right}2").lines() == [
     "",
     " Page 1: First Drops                                · · · · · · · · · · · ·",
-    "",
+    " Seed 1",
     "                   ▄█▄ ▄█▄                          Changes",
     "                    ╎   •                           ● ○  1 of 2 used",
     "                    ╎   ╎",
@@ -228,6 +228,12 @@ test "the heading stars the pages that were won, and highlights the one that's o
   marks = cells.of(render(edit session, edit app))[0][side_column..]
   expect marks.map(cell => cell.mark).join("").trim() == "· · * · · · · · · · · ·"
   expect marks.find_where(cell => cell.style.reverse) == 6
+}
+
+test "the line under the title has the seed" {
+  seed = each(u64(0), u64(7), u64.max_value())
+  var app = App.starting_with(sample_level(), seed), session = ui.Session.new((78, 22))
+  expect press(edit session, edit app, "\r").text().lines()[1] == "Seed {seed}"
 }
 
 test "a hint selects a word, and a second says what to put there" {
