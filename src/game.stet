@@ -8,6 +8,8 @@ pub type Game {
   pub readonly wording: Wording,
   // The wordings that undo goes back through, oldest first.
   past: List<Wording>,
+  // The move that led on from each of those. They're all that a save needs of a page.
+  pub readonly moves: List<Move> = [],
 }
   // Whatever the player does, her paragraph keeps to the bank and to the stated number of changes.
   claim @level.puzzle.is_fair(@wording)
@@ -15,6 +17,8 @@ pub type Game {
 
   // Undo leads all the way back to the opening paragraph.
   claim (if @past.is_empty() { @wording } else { @past[0] }).all(entry => entry is none)
+
+pub type Move = place(slot: Size, choice: Size) | restore(slot: Size) | restart
 
 pub type Refusal = does_not_fit | no_changes_left | none_free
 
@@ -55,10 +59,12 @@ spec fn Game.follows(self, before: Game) -> Bool {
 }
 
 // Moves on to a new wording, in a way that can be undone.
-fn Game.adopt(edit self, take wording: Wording) {
+fn Game.adopt(edit self, take wording: Wording, move: Move) {
   proved require @level.puzzle.is_fair(wording)
 
-  if wording != @wording { @past.push(replace(edit @wording, wording)) }
+  if wording == @wording { return }
+  @past.push(replace(edit @wording, wording))
+  @moves.push(move)
 }
 
 // Puts a bank word in a slot. If the word was in another slot, that one gets its opening word back.
@@ -90,7 +96,7 @@ pub fn Game.place(edit self, slot: Size, choice: Size) {
   if wording.find(choice) is some(elsewhere) { wording[elsewhere] = none }
   wording[slot] = choice
   if puzzle.change_count(wording) > @level.puzzle.max_changes { fail Refusal.no_changes_left }
-  @adopt(wording)
+  @adopt(wording, :place(slot, choice))
 }
 
 // Gives a slot its opening word back, which refunds the change.
@@ -100,7 +106,7 @@ pub fn Game.restore(edit self, slot: Size) {
 
   var wording = @wording
   wording[slot] = none
-  @adopt(wording)
+  @adopt(wording, :restore(slot))
 }
 
 // Tries the bank's next free word that fits the slot. After the last comes the opening word.
@@ -123,7 +129,7 @@ pub fn Game.cycle(edit self, slot: Size) {
 pub fn Game.restart(edit self) {
   claim @wording.all(entry => entry is none) and @follows(old self)
 
-  @adopt(@level.puzzle.opening())
+  @adopt(@level.puzzle.opening(), :restart)
 }
 
 pub fn Game.can_undo(self) -> Bool { not @past.is_empty() }
@@ -138,6 +144,24 @@ pub fn Game.undo(edit self) {
   }
 
   if @past.pop() is some(earlier) { @wording = earlier }
+  _ = @moves.pop()
+}
+
+// Makes these moves again, by the same rules as the player's. Returns none if one of them is
+// refused or changes nothing, since no game has such a move.
+pub fn Game.replay(take level: Level, moves: [Move]) -> Game? {
+  var game = Game.new(level)
+  for made, move in moves {
+    match move {
+      :place(slot, choice) => game.place(slot, choice) catch _ { return none }
+      :restore(slot) => if slot < game.wording.size { game.restore(slot) }
+      :restart => game.restart()
+    }
+
+    if game.moves.size == made { return none }
+  }
+
+  game
 }
 
 // Returns a slot whose word differs from the hidden paragraph's, or none if there isn't one. A

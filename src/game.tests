@@ -51,3 +51,29 @@ test "undo takes back a restart, and skips what changed nothing" {
   for _ in 0..3 { game.undo() }
   expect game.wording == wording_of([])
 }
+
+test "replaying a game's moves brings back its words and all that it can undo" {
+  var game = game_with([(owl, wren), (cat, wren), (cat, wren), (owl, badger)])
+  game.restore(cat)
+  game.restart()
+  game.cycle(cat)
+  game.place(shy, plump)
+  for _ in 0..each(0..9) { game.undo() }
+  expect Game.replay(sample_level(), game.moves) == game
+}
+
+test "moves that the rules refuse, or that change nothing, can't be replayed" {
+  moves: List<Move> = each(
+    [:place(owl, plump)],
+    [:place(owl, 3)],
+    [:place(0, wren)],
+    [:place(7, wren)],
+    [:place(shy, plump), :place(owl, wren), :place(cat, badger), :restart],
+    [:place(owl, wren), :place(owl, wren)],
+    [:restore(owl)],
+    [:restore(7)],
+    [:restart],
+  )
+
+  expect Game.replay(sample_level(), moves) is none
+}
