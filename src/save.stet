@@ -1,0 +1,27 @@
+// What's kept of a book, and its bytes.
+import bytes { Bytes }
+import crc
+import ./game { Move }
+
+// A save has moves and no words, so nothing in it reaches a page except through the rules.
+pub data Save { seed: u64, open_page: Size, pages: List<SavedPage> }
+
+pub data SavedPage { has_star: Bool = false, moves: List<Move> = [] }
+
+pub Save is Bytes { is_saved = true }
+
+const checksum_size = 4
+
+// A checksum comes last, since a garbled move could still be a legal one.
+pub fn encode(save: Save) -> List<u8> {
+  var contents = bytes.encode(save)
+  contents.put_be32(crc.crc32(0, contents))
+  contents
+}
+
+// Returns none if the bytes are empty, cut short or garbled.
+pub fn decode(contents: [u8]) -> Save? {
+  end = try Size.of(contents.size - checksum_size)
+  if contents.be32(end) != crc.crc32(0, contents[..end]) { return none }
+  bytes.try_decode<Save>(contents[..end])
+}
