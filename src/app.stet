@@ -1,8 +1,9 @@
 // The state of the interface, and what the player can do to it. It knows nothing of the screen.
 import ./book
 import ./cursor { Direction }
-import ./game { Game, Refusal }
+import ./game { Game, Move, Refusal }
 import ./level { Level }
+import ./save { Save, SavedPage }
 import ./typeset
 
 pub type App {
@@ -49,6 +50,39 @@ pub fn App.new(seed: u64) -> App {
 pub fn App.starting_with(take first: Level, seed: u64) -> App {
   selected = first_open_slot(first)
   App { seed, game: Game.new(first), selected }
+}
+
+// Opens a book as it was saved. Returns none if the save is another seed's, or holds something that
+// the rules forbid.
+pub fn App.resume(saved: Save, seed: u64) -> App? {
+  if saved.seed != seed or saved.pages.size != book.recipes.size { return none }
+
+  var games = Map<Size, Game>(), solved = Set<Size>()
+  for page, kept in saved.pages {
+    if kept.has_star { solved.add(page) }
+    if kept.moves.is_empty() and page != saved.open_page { continue }
+    replayed = try Game.replay(book.level(page, seed), kept.moves)
+    if not replayed.respects_wins(kept.has_star) { return none }
+    games[page] = replayed
+  }
+
+  game = try games.swap_remove(saved.open_page)
+  selected = first_open_slot(game.level)
+  App { seed, page: saved.open_page, game, shelved: games, solved, selected, shows_help: false }
+}
+
+pub fn App.to_save(self) -> Save {
+  var pages = List<SavedPage>()
+  for page in 0..book.recipes.size {
+    pages.push(SavedPage { has_star: @solved.has(page), moves: @moves_on(page) })
+  }
+
+  Save { seed: @seed, open_page: @page, pages }
+}
+
+fn App.moves_on(self, page: Size) -> List<Move> {
+  if page == @page { return @game.moves }
+  if @shelved.get(page) is some(left) { left.moves } else { [] }
 }
 
 fn first_open_slot(level: Level) -> Size {

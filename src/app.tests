@@ -161,3 +161,74 @@ test "a page that's turned to has its first changeable word selected" {
   app.turn(1)
   expect app.selected == app.game.level.puzzle.open_slots()[0]
 }
+
+// On page 1 of seed 1, "slept" for "wept" wins, and "thimble" for "kite" doesn't.
+const wept: Size = 9
+const kite: Size = 12
+const slept = Move.place(wept, 1)
+const thimble = Move.place(kite, 0)
+
+fn first_page_saved(has_star: Bool, moves: [Move], open_page: Size = 0) -> Save {
+  var pages = List.filled(12, SavedPage {})
+  pages[0] = SavedPage { has_star, moves }
+  Save { seed: 1, open_page, pages }
+}
+
+fn can_resume(has_star: Bool, moves: [Move]) -> Bool {
+  App.resume(first_page_saved(has_star, moves, open_page: each(0, 1)), 1) is not none
+}
+
+test can_resume {
+  false, []                        => true
+  true, []                         => true
+  false, [thimble, :restore(kite)] => true
+  true, [slept]                    => true
+  true, [slept, :restart, thimble] => true
+  false, [slept]                   => false
+  false, [slept, :restart]         => false
+  true, [slept, :restore(wept)]    => false
+  true, [thimble, slept, :restart] => false
+  true, [:place(wept, 3)]          => false
+}
+
+test "a save of another seed, or of pages that the book hasn't got, is refused" {
+  var saved = first_page_saved(true, [slept])
+  match each(0..4) {
+    0 => saved.seed = 7
+    1 => saved.open_page = 12
+    2 => saved.pages.push(SavedPage { has_star: true })
+    else => saved.pages.truncate(11)
+  }
+
+  expect App.resume(saved, 1) is none
+}
+
+type Choice = Int where 0 <= it <= 4
+type EarlyPage = Int where 0 <= it <= 2
+type Action = select(Direction) | place(Choice) | cycle | restore | undo | restart | open(EarlyPage)
+
+fn App.act(edit self, action: Action) {
+  match action {
+    :select(direction) => @move(direction)
+    :place(choice) => @reword(:place(choice))
+    :cycle => @reword(:cycle)
+    :restore => @reword(:restore)
+    :undo => @undo()
+    :restart => @restart()
+    :open(page) => @turn(page - @page)
+  }
+}
+
+test "whatever was played, the book resumes with every star, word and undo" (actions: [Action]) {
+  set_time_limit(120s)
+  var app = App.new(1)
+  for action in actions { app.act(action) }
+
+  var resumed = App.resume(app.to_save(), 1) else panic("its own save was refused")
+  expect resumed.page == app.page and resumed.solved == app.solved and resumed.game == app.game
+  expect resumed.selected == app.game.level.puzzle.open_slots()[0] and not resumed.shows_help
+  for page, left in app.shelved {
+    resumed.turn(page - resumed.page)
+    expect resumed.game == left
+  }
+}

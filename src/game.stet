@@ -164,6 +164,18 @@ pub fn Game.replay(take level: Level, moves: [Move]) -> Game? {
   game
 }
 
+// Returns whether a page with or without its star could have come to this: a win earns the star,
+// and only a restart leads on from one.
+pub fn Game.respects_wins(self, has_star: Bool) -> Bool {
+  for step, earlier in @past {
+    if @level.puzzle.is_won_by(earlier) and not (has_star and @moves[step] is :restart) {
+      return false
+    }
+  }
+
+  has_star or not @is_won()
+}
+
 // Returns a slot whose word differs from the hidden paragraph's, or none if there isn't one. A
 // change that was wasted comes first, so that there's always one to spend on the others.
 pub fn Game.slot_to_mend(self) -> Size? {
