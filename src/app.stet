@@ -3,7 +3,7 @@ import ./book
 import ./cursor { Direction }
 import ./game { Game, Move, Refusal }
 import ./level { Level }
-import ./save { Save, SavedPage }
+import ./save { Save, SavedPage, Trouble }
 import ./typeset
 
 pub type App {
@@ -21,6 +21,7 @@ pub type App {
   pub shows_help: Bool = true,
   // Whether the player is being asked if she really means to quit.
   pub readonly is_asking: Bool = false,
+  pub readonly saving: Saving,
 }
   // No star is ever taken away, and the set of puzzles never changes.
   claim every method { @solved.has_all(old @solved) and @seed == old @seed }
@@ -40,16 +41,19 @@ pub type Notice = refused(Refusal) | nudge | answer
 
 pub type Edit = place(Size) | cycle | restore
 
-pub fn App.new(seed: u64) -> App {
+// A save is due from a change until it's been tried. Once saving is off, it stays off.
+pub type Saving = up_to_date | due | failed(Trouble) | off(Trouble)
+
+pub fn App.new(seed: u64, saving: Saving = :off(:turned_off)) -> App {
   claim result.seed == seed and result.page == 0 and result.game.level == book.level(0, seed)
   claim result.shelved.is_empty() and result.solved.is_empty()
 
-  App.starting_with(book.level(0, seed), seed)
+  App.starting_with(book.level(0, seed), seed, saving)
 }
 
-pub fn App.starting_with(take first: Level, seed: u64) -> App {
+pub fn App.starting_with(take first: Level, seed: u64, saving: Saving = :off(:turned_off)) -> App {
   selected = first_open_slot(first)
-  App { seed, game: Game.new(first), selected }
+  App { seed, game: Game.new(first), selected, saving }
 }
 
 // Opens a book as it was saved. Returns none if the save is another seed's, or holds something that
@@ -68,10 +72,34 @@ pub fn App.resume(saved: Save, seed: u64) -> App? {
 
   game = try games.swap_remove(saved.open_page)
   selected = first_open_slot(game.level)
-  App { seed, page: saved.open_page, game, shelved: games, solved, selected, shows_help: false }
+  App {
+    seed,
+    page: saved.open_page,
+    game,
+    shelved: games,
+    solved,
+    selected,
+    shows_help: false,
+    saving: :up_to_date,
+  }
 }
 
-pub fn App.to_save(self) -> Save {
+// Passes the whole book to `write`, if there's a change that hasn't been saved.
+pub fn App.save(edit self, write: fn(Save) fails Trouble) {
+  if @saving is :up_to_date | :off(_) { return }
+  write(@to_save()) catch trouble {
+    @saving = :failed(trouble)
+    return
+  }
+
+  @saving = :up_to_date
+}
+
+fn App.mark_changed(edit self) {
+  if @saving is not :off(_) { @saving = :due }
+}
+
+fn App.to_save(self) -> Save {
   var pages = List<SavedPage>()
   for page in 0..book.recipes.size {
     pages.push(SavedPage { has_star: @solved.has(page), moves: @moves_on(page) })
@@ -112,6 +140,7 @@ pub fn App.turn(edit self, pages: Int) {
     other == @page or @game_on(other) == (old self).game_on(other)
   }
 
+  if pages % book.recipes.size != 0 { @mark_changed() }
   @shelved[@page] = @game
   @page = (@page + pages).floor_mod(book.recipes.size)
   @game = @shelved.swap_remove(@page) else Game.new(book.level(@page, @seed))
@@ -159,12 +188,14 @@ pub fn App.reword(edit self, change: Edit) {
 
   @notice = none
   if @game.is_won() { return }
+  steps = @game.moves.size
   match change {
     :place(choice) => @game.place(@selected, choice) catch refusal { @notice = :refused(refusal) }
     :cycle => @game.cycle(@selected) catch refusal { @notice = :refused(refusal) }
     :restore => @game.restore(@selected)
   }
 
+  if @game.moves.size != steps { @mark_changed() }
   if @game.is_won() { @solved.add(@page) }
 }
 
@@ -180,33 +211,39 @@ pub fn App.hint(edit self) {
 
 pub fn App.undo(edit self) {
   @notice = none
+  if @game.can_undo() { @mark_changed() }
   @game.undo()
 }
 
 pub fn App.restart(edit self) {
   @notice = none
+  steps = @game.moves.size
   @game.restart()
+  if @game.moves.size != steps { @mark_changed() }
 }
 
 // Returns true if the game can end at once. If there's something to lose, it asks instead.
 pub fn App.try_to_quit(edit self) -> Bool {
   claim result
-    == (@solved.is_empty()
-      and (every page: Size {
-        if @game_on(page) is some(opened) { not opened.can_undo() }
-      }))
+    == (@saving is :up_to_date
+      or (@solved.is_empty()
+        and (every page: Size {
+          if @game_on(page) is some(opened) { not opened.can_undo() }
+        })))
 
   claim identical(self, App { ..old self, is_asking: not result })
 
   // No changed word is lost without a question.
   claim every page: Size {
-    if result and @game_on(page) is some(opened) { opened.wording.all(entry => entry is none) }
+    if result and @saving is not :up_to_date and @game_on(page) is some(opened) {
+      opened.wording.all(entry => entry is none)
+    }
   }
 
   has_progress =
     not @solved.is_empty() or @game.can_undo() or @shelved.any((_, left) => left.can_undo())
-  @is_asking = has_progress
-  not has_progress
+  @is_asking = has_progress and @saving is not :up_to_date
+  not @is_asking
 }
 
 pub fn App.stay(edit self) {

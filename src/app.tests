@@ -4,8 +4,8 @@ import ./samples { badger, cat, owl, plump, sample_level, shy, wording_of, wren 
 type Page = Int where 0 <= it <= 11
 
 // Returns an app that has the sample level on every page, so that no page has to be built.
-pub fn sample_book() -> App {
-  var app = App.starting_with(sample_level(), 1)
+pub fn sample_book(saving: Saving = :off(:turned_off)) -> App {
+  var app = App.starting_with(sample_level(), 1, saving)
   for page in 1..12 { app.shelved[page] = Game.new(sample_level()) }
   app
 }

@@ -10,6 +10,12 @@ pub data SavedPage { has_star: Bool = false, moves: List<Move> = [] }
 
 pub Save is Bytes { is_saved = true }
 
+// Why a game is "Not saved". A reason has to fit on the line after the longest seed.
+pub table Trouble | reason: Str {
+  turned_off      | "saving is turned off"
+  disk_full       | "the disk is full"
+}
+
 const checksum_size = 4
 
 // A checksum comes last, since a garbled move could still be a legal one.

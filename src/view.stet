@@ -8,6 +8,7 @@ import ./game { Game, Refusal }
 import ./garden
 import ./help
 import ./palette
+import ./save { Save, Trouble }
 import ./scene
 
 const columns = 78
@@ -26,17 +27,19 @@ const arrows: List<(Key, Direction)> = [
 ]
 
 // This runs again after every key or timer, so it changes the state only inside a handler.
-pub fn show(edit app: App) {
+// `write` saves the book.
+pub fn show(edit app: App, write: fn(Save) fails Trouble) {
   if app.is_asking {
     handle_answer(edit app)
   } else if ui.is_pressed(:char('q')) {
+    app.save(write)
     if app.try_to_quit() { ui.quit() }
   }
 
   // The game's keys don't work in a small window, since the player couldn't see what they did.
   ui.with_size((width, height) => {
     if width >= columns and height >= rows {
-      play(edit app)
+      play(edit app, write)
     } else if app.is_asking {
       ui.text(quit_question, style: palette.bad)
     } else {
@@ -60,8 +63,11 @@ fn handle_answer(edit app: App) {
   })
 }
 
-fn play(edit app: App) {
+fn play(edit app: App, write: fn(Save) fails Trouble) {
   if app.shows_help { handle_help_keys(edit app) } else { handle_keys(edit app) }
+
+  // This comes between the keys and the drawing, so that a change is saved before it shows.
+  if app.saving is :due { app.save(write) }
 
   // The timer's only job is to make the view run again.
   _ = ui.every("rain", beat_time)
@@ -142,7 +148,12 @@ fn foot(is_won: Bool) -> [Str; 2] {
 // There's a mark for each page, which is a star once it's solved.
 fn draw_heading(edit frame: Frame, app: App) {
   frame.put(0, 0, "Page {app.page + 1}: {book.recipes[app.page].title}", palette.strong)
-  frame.put(0, 1, "Seed {app.seed}", palette.faint)
+  seed = "Seed {app.seed}"
+  frame.put(0, 1, seed, palette.faint)
+  if app.saving is :failed(trouble) | :off(trouble) {
+    frame.put(seed.size + 3, 1, "Not saved: {trouble.reason}", palette.bad)
+  }
+
   for page in 0..book.recipes.size {
     (mark, style) = if app.solved.has(page) { ("*", palette.good) } else { ("·", palette.plain) }
     frame.put(side_column + 2 * page, 0, mark, Style { ..style, reverse: page == app.page })

@@ -1,5 +1,5 @@
 // A Session runs the view with no terminal.
-import ./app { sample_book }
+import ./app { Saving, sample_book }
 import ./cells
 import ./level { Level }
 import ./samples { sample_level }
@@ -10,8 +10,11 @@ const up = "\x1b[A"
 const down = "\x1b[B"
 const ctrl_c: u8 = 3
 
+// This is for a game whose saving is off, as it is unless a test turns it on.
 fn render(edit session: ui.Session, edit app: App) -> Frame {
-  session.render((edit provider) => with ui.View = edit provider { show(edit app) })
+  session.render((edit provider) => with ui.View = edit provider {
+    show(edit app, _ => panic("it tried to save"))
+  })
 }
 
 // Returns an app that's past its title page.
@@ -34,7 +37,7 @@ test "the whole screen, with a changed word selected" {
   expect screen_after("{right}2").lines() == [
     "",
     " Page 1: First Drops                                · · · · · · · · · · · ·",
-    " Seed 1",
+    " Seed 1   Not saved: saving is turned off",
     "                   ▄█▄ ▄█▄                          Changes",
     "                    ╎   •                           ● ○  1 of 2 used",
     "                    ╎   ╎",
@@ -232,8 +235,17 @@ test "the heading stars the pages that were won, and highlights the one that's o
 
 test "the line under the title has the seed" {
   seed = each(u64(0), u64(7), u64.max_value())
-  var app = App.starting_with(sample_level(), seed), session = ui.Session.new((78, 22))
+  var app = App.starting_with(sample_level(), seed, :up_to_date), session = ui.Session.new((78, 22))
   expect press(edit session, edit app, "\r").text().lines()[1] == "Seed {seed}"
+}
+
+test "the reason that a game isn't saved follows its seed, and fits after the longest" {
+  trouble = each(Trouble.all)
+  saving = each(Saving.off(trouble), :failed(trouble))
+  var app = App.starting_with(sample_level(), u64.max_value(), saving)
+  var session = ui.Session.new((78, 22))
+  expect press(edit session, edit app, "\r").text().lines()[1]
+    == "Seed 18446744073709551615   Not saved: {trouble.reason}"
 }
 
 test "a hint selects a word, and a second says what to put there" {
@@ -570,6 +582,55 @@ test "however a page came to be won, it's locked and looks it, until it stops wi
     if app.shows_help { continue }
     check_offers(frame, app.game)
     if app.game.is_won() { check_locked(edit session, edit app) }
+  }
+}
+
+type Turn = play(Move) | quit | fill_disk | free_disk
+
+// What the ticket says is kept, as far as one key can change it.
+fn kept(app: App) -> (Size, Set<Size>, Game) { (app.page, app.solved, app.game) }
+
+test "each change is saved before it shows, or else the page says so and q tries again" (
+  turns: [Turn],
+) {
+  set_time_limit(120s)
+  var app = sample_book(:up_to_date), session = ui.Session.new((78, 22))
+  var is_full = false, is_behind = false, has_undo = [false; 12]
+  app.shows_help = false
+  for turn in turns {
+    match turn {
+      :play(move) => session.send_keys(keys_of(move))
+      :quit => session.send_keys("q")
+      :fill_disk => is_full = true
+      :free_disk => is_full = false
+    }
+
+    before = kept(app)
+    var offered = List<Save>()
+    frame = session.render((edit provider) => with ui.View = edit provider {
+      show(edit app, saved => {
+        offered.push(saved)
+        if is_full { fail Trouble.disk_full }
+      })
+    })
+
+    if kept(app) != before or (turn is :quit and is_behind) {
+      [saved] = offered else panic("it saves once")
+      expect saved.open_page == app.page and saved.pages[app.page].moves == app.game.moves
+      expect every page in 0..12 { saved.pages[page].has_star == app.solved.has(page) }
+      is_behind = is_full
+    } else {
+      expect offered.is_empty()
+    }
+
+    has_undo[app.page] = would_undo(app.game)
+    if not app.shows_help { expect frame.text().contains("Not saved") == is_behind }
+    if turn is :quit {
+      expect asks(frame) == (is_behind and (has_undo.has(true) or not app.solved.is_empty()))
+      expect session.has_quit() == not asks(frame)
+      if session.has_quit() { return }
+      _ = press(edit session, edit app, "x")
+    }
   }
 }
 
