@@ -7,6 +7,8 @@ import screen_io { ScreenIo }
 import terminal
 import extra/term_ui as ui
 import ./app { App }
+import ./save { Trouble }
+import ./storage { SaveFile }
 import ./view
 
 // Reword a paragraph so that rain trickles through its spaces to the flowers.
@@ -19,15 +21,24 @@ Options is cli.Cli { seed as "--seed N" }
 // How long the program has to finish after a signal such as SIGTERM.
 const time_to_stop = 5s
 
+// A book, and the file that it's saved in unless saving is off.
+data Sitting { app: App, file: SaveFile? = none }
+
+fn Sitting.show(edit self) {
+  view.show(edit @app, saved => {
+    edit file = @file else panic("saving is off in a game with no file")
+    file.write(saved)
+  })
+}
+
 // Takes over the terminal, runs the view until it ends, and then puts the terminal back.
-fn run_on_screen(edit app: App) -> ui.Ending {
+fn run_on_screen(open: fn() -> Sitting) -> ui.Ending {
   (ending, received) = terminal.full_screen(time_to_stop, screen => with ScreenIo = screen.io() {
+    var sitting = open()
     ui.run(
-      edit app,
+      edit sitting,
       ui.Options { uses_mouse: false },
-      (edit draft, edit provider) => with ui.View = edit provider {
-        view.show(edit draft, _ => {})
-      },
+      (edit draft, edit provider) => with ui.View = edit provider { draft.show() },
     )
   })
 
@@ -36,15 +47,26 @@ fn run_on_screen(edit app: App) -> ui.Ending {
   ending
 }
 
-fn main() -> u8 {
-  options = cli.read<Options>("rain") catch e { return cli.report(e) }
-  var app = App.new(options.seed)
-  ending = run_on_screen(edit app) catch e {
-    return io.report(1, "rain: can't use the terminal: {e}")
-  }
+// `open` is called only once there's a screen to show the book on.
+fn play(open: fn() -> Sitting) -> u8 {
+  ending = run_on_screen(open) catch e { return io.report(1, "rain: can't use the terminal: {e}") }
 
   match ending {
     :quit => 0
     :interrupted => 130  // as a shell reports Ctrl-C
   }
+}
+
+fn play_unsaved(seed: u64, trouble: Trouble) -> u8 {
+  play(() => Sitting { app: App.new(seed, :off(trouble)) })
+}
+
+fn main() -> u8 {
+  options = cli.read<Options>("rain") catch e { return cli.report(e) }
+  seed = options.seed
+  folder = storage.folder() else return play_unsaved(seed, :no_folder)
+  play(() => {
+    var file = SaveFile.new(folder, seed)
+    Sitting { app: file.open_book(), file }
+  })
 }

@@ -13,7 +13,10 @@ pub Save is Bytes { is_saved = true }
 // Why a game is "Not saved". A reason has to fit on the line after the longest seed.
 pub table Trouble | reason: Str {
   turned_off      | "saving is turned off"
+  no_folder       | "the folder for saves can't be used"
+  unreadable      | "the save can't be read"
   disk_full       | "the disk is full"
+  unwritable      | "the save can't be written"
 }
 
 const checksum_size = 4

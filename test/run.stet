@@ -2,20 +2,13 @@
 //
 // Keep this to starting, a key or two and quitting. Test whole screens with a ui.Session.
 import exec
-import net
 import settings
 import tasks
 import extra/tui
 
-// Plays the program's output on `screen`, which is a terminal emulator, until that shows `text`.
-fn wait_for(terminal: net.Conn, edit screen: tui.Pane, text: Str) {
-  while not screen.frame(0).text().contains(text) {
-    output = tasks.limit_waits(10s, () => terminal.next()) catch _ { none }
-    _ = screen.push(output else panic("it didn't show {text}, but {screen.frame(0).text()}"))
-  }
-}
+type Window { child: exec.Child, screen: tui.Pane }
 
-fn main() {
+fn Window.open() -> Window {
   program = settings.program("PROGRAM") else panic("PROGRAM isn't set")
   options = exec.Start {
     input: :terminal,
@@ -23,26 +16,46 @@ fn main() {
     rows: 24,
     columns: 80,
     input_permit: exec.any_input(),
+    // A script starts in an empty folder, so this keeps it away from anyone's own saves.
+    settings: [exec.EnvVar { name: "XDG_STATE_HOME", value: "state" }],
   }
 
   // To pass arguments, write "{program} ARG" in place of `program`.
   :started(child) = exec.start(program, options) else panic("it didn't start")
-  terminal = Exec.stream(child, :input) else panic("it has no terminal")
-  var screen = tui.Pane.new(80, 24, 0)
-  wait_for(terminal, edit screen, "Press Enter to play")
-  terminal.add("\r".bytes)
-  wait_for(terminal, edit screen, "0 of 1 used")
-  terminal.add(" ".bytes)
-  wait_for(terminal, edit screen, "1 of 1 used")
+  Window { child, screen: tui.Pane.new(80, 24, 0) }
+}
 
-  // The last page is among the slowest to build.
-  terminal.add("p".bytes)
-  wait_for(terminal, edit screen, "Page 12")
+// Types the keys, and plays the program's output on a terminal emulator until that shows `text`.
+fn Window.press(edit self, keys: Str, text: Str) {
+  terminal = Exec.stream(@child, :input) else panic("it has no terminal")
+  terminal.add(keys.bytes)
+  while not @screen.frame(0).text().contains(text) {
+    output = tasks.limit_waits(10s, () => terminal.next()) catch _ { none }
+    _ = @screen.push(output else panic("it didn't show {text}, but {@screen.frame(0).text()}"))
+  }
+}
+
+fn Window.quit(self) {
+  terminal = Exec.stream(@child, :input) else panic("it has no terminal")
   terminal.add("q".bytes)
-  wait_for(terminal, edit screen, "Quit and lose your progress?")
-  terminal.add("y".bytes)
 
   // Read to the end, since it can't end while the terminal's buffer is full.
   while tasks.limit_waits(10s, () => terminal.next()) is not none {}
-  if not exec.wait_for_end(child) is :exited(0) { panic("it didn't end cleanly") }
+  if not exec.wait_for_end(@child) is :exited(0) { panic("it didn't end cleanly") }
+}
+
+fn main() {
+  var first = Window.open()
+  first.press("", "Press Enter to play")
+  first.press("\r", "0 of 1 used")
+  first.press(" ", "1 of 1 used")
+
+  // The last page is among the slowest to build.
+  first.press("p", "Page 12")
+  first.quit()
+
+  var second = Window.open()
+  second.press("", "Page 12")
+  second.press("n", "This page is won.")
+  second.quit()
 }

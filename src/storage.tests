@@ -1,0 +1,171 @@
+// These tests run the real main on a simulated machine, with a disk of its own.
+import server/scenarios {
+  HostProcess, becomes_true, main_host, read_file_bytes, remove_file, set_disk_fault, start_command,
+  wait, write_file,
+}
+import extra/tui
+import ./cells
+import ./main
+
+const right = "\x1b[C"
+const question = "Quit and lose your progress?"
+
+fn on_machine(settings: [Str] = ["XDG_STATE_HOME=state"], scene: fn()) {
+  scenarios.run(main.main, autostart: false, settings: settings, scene)
+}
+
+fn frame(game: HostProcess) -> tui.Frame {
+  var pane = tui.Pane.new(78, 22, 0)
+  _ = pane.push(game.terminal_output().bytes)
+  pane.frame(0)
+}
+
+// Time is simulated, and this is long enough for the game to do all that it's going to.
+fn press(game: HostProcess, keys: Str) -> Text {
+  game.type_text(keys)
+  wait(50ms)
+  frame(game).text()
+}
+
+fn start(arguments: Str = "") -> HostProcess {
+  game = start_command(arguments, has_terminal: true)
+  game.resize(78, 22)
+  wait(50ms)
+  game
+}
+
+fn line(game: HostProcess, row: Size) -> Text { frame(game).text().lines()[row] }
+
+fn status(game: HostProcess) -> Text { line(game, 18) }
+
+fn shows(game: HostProcess, text: Str) -> Bool { frame(game).text().contains(text) }
+
+fn shows_rules(game: HostProcess) -> Bool { shows(game, "Press Enter to play") }
+
+// The bank lists its words too, so this looks only at the paragraph's.
+fn has_word(game: HostProcess, word: Str) -> Bool {
+  cells.styled(frame(game), style => style.underline).has(word)
+}
+
+fn has_star(game: HostProcess) -> Bool { line(game, 0).contains("* · ·") }
+
+// Types the keys, the last of which has to end the game with status 0.
+fn finish(game: HostProcess, keys: Str) {
+  game.type_text(keys)
+  expect game.wait_for_exit(1s) == 0
+}
+
+fn save_of(seed: u64) -> List<u8>? { read_file_bytes("state/rain/seed-{seed}") }
+
+test "a book reopens on its page, with its stars and its locked pages" with scenarios {
+  on_machine(() => {
+    finish(start(), "\r \rq")
+
+    game = start()
+    expect shows(game, "Page 2:") and line(game, 1) == "Seed 1" and has_star(game)
+    expect cells.styled(frame(game), style => style.reverse and style.underline) == ["mole"]
+    _ = press(game, "p0")
+    expect has_word(game, "slept") and shows(game, "This page is won.")
+    finish(game, "uq")
+
+    again = start()
+    expect shows(again, "Page 1:") and has_word(again, "wept") and has_star(again)
+  })
+}
+
+test "however a game ends, what it showed is kept, and can be undone" with scenarios {
+  on_machine(() => {
+    first = start()
+    _ = press(first, "\r{right}1r")
+    expect has_word(first, "kite")
+    match each(0..5) {
+      0 => first.signal(:kill)
+      1 => first.signal(:hup)
+      2 => first.close_input()
+      3 => scenarios.power_loss()
+      else => {
+        first.type_text("\x03")
+        expect first.wait_for_exit(1s) == 130
+      }
+    }
+
+    expect first.wait_for_exit(1s) is not none
+    game = start()
+    expect has_word(game, "kite") and not has_star(game)
+    _ = press(game, "u")
+    expect has_word(game, "thimble")
+    expect status(game) == "Flowers watered: 1 of 1. Rain is getting in the ink!"
+    _ = press(game, "u")
+    expect has_word(game, "kite")
+  })
+}
+
+test "saves go under HOME if XDG_STATE_HOME isn't set, and deleting one starts its book over"
+    with scenarios {
+  settings: [Str] = each(["HOME=home"], ["HOME=home", "XDG_STATE_HOME="])
+  on_machine(settings, () => {
+    finish(start(), "\r q")
+    expect read_file_bytes("home/.local/state/rain/seed-1") is not none
+    remove_file("home/.local/state/rain/seed-1")
+    game = start()
+    expect shows_rules(game) and not press(game, "\r").contains("* ·")
+  })
+}
+
+test "with no folder to use, the game plays, says that it isn't saved, and asks as it quits"
+    with scenarios {
+  settings: [Str] = each(["XDG_STATE_HOME=plain"], ["HOME="])
+  on_machine(settings, () => {
+    write_file("plain", "a file")
+    game = start()
+    _ = press(game, "\r")
+    expect line(game, 1) == "Seed 1   Not saved: the folder for saves can't be used"
+    finish(game, "q")
+    expect press(start(), "\r q").contains(question)
+  })
+}
+
+test "a save that can't be read is left alone for the whole run" with scenarios {
+  on_machine(() => {
+    finish(start(), "\r q")
+    before = save_of(1)
+    main_host().edit_disk(disk => disk.denied = ["state/rain/seed-1"])
+    game = start()
+    main_host().edit_disk(disk => disk.denied = [])
+
+    expect shows_rules(game) and press(game, "\r{right}1q").contains(question)
+    expect line(game, 1) == "Seed 1   Not saved: the save can't be read" and not has_star(game)
+    finish(game, "y")
+    expect save_of(1) == before
+  })
+}
+
+test "a write that fails leaves the last good save, and is tried again at a change or q"
+    with scenarios {
+  on_machine(() => {
+    first = start()
+    _ = press(first, "\r{right}1")
+    set_disk_fault(:full)
+    _ = press(first, "0")
+    expect has_word(first, "kite") and line(first, 1) == "Seed 1   Not saved: the disk is full"
+    expect press(first, "q").contains(question)
+
+    set_disk_fault(:ok)
+    keys = each("y", "xq", "xnp")
+    if keys == "xnp" {
+      _ = press(first, keys)
+      expect line(first, 1) == "Seed 1"
+      first.signal(:kill)
+    } else {
+      finish(first, keys)
+    }
+
+    game = start()
+    if keys != "y" {
+      expect has_word(game, "kite")
+      _ = press(game, "u")
+    }
+
+    expect has_word(game, "thimble")
+  })
+}
