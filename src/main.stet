@@ -64,7 +64,12 @@ fn play_unsaved(seed: u64, trouble: Trouble) -> u8 {
 fn main() -> u8 {
   options = cli.read<Options>("rain") catch e { return cli.report(e) }
   seed = options.seed
-  folder = storage.folder() else return play_unsaved(seed, :no_folder)
+  folder = storage.find_folder() else return play_unsaved(seed, :no_folder)
+  _lock = storage.lock(folder, seed) catch e {
+    if e.reason is not :busy { return play_unsaved(seed, :no_folder) }
+    return io.report(1, "rain: seed {seed} is already open in another window")
+  }
+
   play(() => {
     var file = SaveFile.new(folder, seed)
     Sitting { app: file.open_book(), file }

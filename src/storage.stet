@@ -6,10 +6,21 @@ import ./app { App }
 import ./save { Save, Trouble }
 
 // Returns none if the environment names no place for it.
-pub fn folder() -> Path? {
+pub fn find_folder() -> Path? {
   (settings.path("XDG_STATE_HOME/rain") else settings.path("HOME/.local/state/rain")) catch _ {
     none
   }
+}
+
+// A game that has just been ended may take a moment to let go of its lock.
+const time_to_let_go = 500ms
+
+// Makes the folder if it's missing, and keeps other games out of this book until the lock is
+// dropped or the process ends. Fails with :busy if the book is open already. The lock has a file of
+// its own, since each write puts a new file in the save's place.
+pub fn lock(folder: Path, seed: u64) -> io.Lock {
+  io.make_folders(folder)
+  io.lock("{folder}/.lock-{seed}", time_to_let_go)
 }
 
 // One book's save.
@@ -26,7 +37,6 @@ fn SaveFile.read(self) -> List<u8>? {
 // Returns the book as it was left, or else afresh. Saving is off if it could replace a file that
 // hasn't been read.
 pub fn SaveFile.open_book(edit self) -> App {
-  io.make_folders(@folder) catch _ { return App.new(@seed, :off(:no_folder)) }
   found = @read() catch _ { return App.new(@seed, :off(:unreadable)) }
   contents = found else return App.new(@seed, :up_to_date)
   if save.decode(contents) is some(saved) and App.resume(saved, @seed) is some(resumed) {

@@ -1,7 +1,8 @@
 // These tests run the real main on a simulated machine, with a disk of its own.
+import sim
 import server/scenarios {
-  HostProcess, becomes_true, main_host, read_file_bytes, remove_file, set_disk_fault, start_command,
-  wait, write_file,
+  CommandResult, HostProcess, run_command, main_host, read_file_bytes, remove_file, set_disk_fault,
+  start_command, wait, write_file,
 }
 import extra/tui
 import ./cells
@@ -54,6 +55,8 @@ fn finish(game: HostProcess, keys: Str) {
   game.type_text(keys)
   expect game.wait_for_exit(1s) == 0
 }
+
+fn all_files() -> Map<Text, List<u8>> { main_host().edit_disk(disk => copy disk.files) }
 
 fn save_of(seed: u64) -> List<u8>? { read_file_bytes("state/rain/seed-{seed}") }
 
@@ -167,5 +170,51 @@ test "a write that fails leaves the last good save, and is tried again at a chan
     }
 
     expect has_word(game, "thimble")
+  })
+}
+
+const already_open = "rain: seed 1 is already open in another window\n"
+
+test "a book is open in one window at a time, until its game ends" with scenarios {
+  on_machine(() => {
+    first = start()
+    _ = press(first, "\r ")
+    before = all_files()
+    expect run_command("--seed 1") == CommandResult { exit_code: 1, stderr: already_open }
+    expect all_files() == before
+
+    other = start("--seed 7")
+    expect press(other, "\r2").contains("This page is won.") and line(other, 1) == "Seed 7"
+    expect save_of(1) == before.get("state/rain/seed-1")
+
+    first.signal(:kill)
+    game = start("--seed 1")
+    expect has_word(game, "slept") and shows(game, "This page is won.")
+  })
+}
+
+test "a book is held even before it has a save, and while its game is suspended" with scenarios {
+  on_machine(() => {
+    _ = press(start(), each("", "\r \x1a"))
+    second = start("--seed 1")
+    expect second.wait_for_exit(1s) == 1 and second.stderr() == already_open
+  })
+}
+
+test "of several games that start together, each book gets one, and keeps its own save"
+    with scenarios {
+  on_machine(() => {
+    sim.set_max_delay(20ms)
+    games = simulate(only: [], () => {
+      started = ["1", "1", "7"].map(seed => start_command("--seed {seed}", has_terminal: true))
+      wait(2s)
+      for game in started { game.type_text("\r2") }
+      wait(2s)
+      started
+    })
+
+    expect games[..2].count(game => game.exit_code() == 1) == 1 and games[2].exit_code() is none
+    for game in games.filter(game => game.exit_code() is none) { finish(game, "q") }
+    expect has_word(start("--seed 1"), "slept") and has_word(start("--seed 7"), "cricket")
   })
 }
