@@ -37,7 +37,7 @@ pub type App {
   }
 
 // Both hints are about the selected word. A nudge says that it's wrong, and an answer what's right.
-pub type Notice = refused(Refusal) | nudge | answer
+pub type Notice = refused(Refusal) | nudge | answer | damaged_save
 
 pub type Edit = place(Size) | cycle | restore
 
@@ -54,6 +54,11 @@ pub fn App.new(seed: u64, saving: Saving = :off(:turned_off)) -> App {
 pub fn App.starting_with(take first: Level, seed: u64, saving: Saving = :off(:turned_off)) -> App {
   selected = first_open_slot(first)
   App { seed, game: Game.new(first), selected, saving }
+}
+
+// Opens a book afresh, once its damaged save has been set aside.
+pub fn App.after_damage(seed: u64) -> App {
+  App { ..App.new(seed, :up_to_date), notice: :damaged_save, shows_help: false }
 }
 
 // Opens a book as it was saved. Returns none if the save is another seed's, or holds something that

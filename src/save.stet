@@ -15,6 +15,7 @@ pub table Trouble | reason: Str {
   turned_off      | "saving is turned off"
   no_folder       | "the folder for saves can't be used"
   unreadable      | "the save can't be read"
+  not_set_aside   | "the damaged save can't be set aside"
   disk_full       | "the disk is full"
   unwritable      | "the save can't be written"
 }

@@ -43,7 +43,24 @@ pub fn SaveFile.open_book(edit self) -> App {
     return resumed
   }
 
-  App.new(@seed, :off(:unreadable))
+  @set_aside() catch _ { return App.new(@seed, :off(:not_set_aside)) }
+  App.after_damage(@seed)
+}
+
+// Gives the file the first name that's free, of seed-7.damaged-1, seed-7.damaged-2 and so on.
+fn SaveFile.set_aside(self) {
+  var number = 0
+  loop {
+    number += 1
+    io.rename_new(
+      @path(),
+      "{@folder}/seed-{@seed}.damaged-{number}",
+    ) catch io.Error { reason: :exists, .. } {
+      continue
+    }
+
+    return
+  }
 }
 
 // If this fails, or the game is killed in the middle of it, the file is still a whole save.

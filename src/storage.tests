@@ -7,6 +7,7 @@ import server/scenarios {
 import extra/tui
 import ./cells
 import ./main
+import ./save { SavedPage }
 
 const right = "\x1b[C"
 const question = "Quit and lose your progress?"
@@ -216,5 +217,79 @@ test "of several games that start together, each book gets one, and keeps its ow
     expect games[..2].count(game => game.exit_code() == 1) == 1 and games[2].exit_code() is none
     for game in games.filter(game => game.exit_code() is none) { finish(game, "q") }
     expect has_word(start("--seed 1"), "slept") and has_word(start("--seed 7"), "cricket")
+  })
+}
+
+const damage_message = "This book's save was damaged, so it starts afresh. The old file is kept."
+
+fn start_damaged() -> HostProcess {
+  game = start("--seed 1")
+  expect shows(game, "Page 1:") and has_word(game, "wept") and not has_star(game)
+  expect status(game) == damage_message and line(game, 1) == "Seed 1"
+  game
+}
+
+test "a save that's cut short, and then another seed's, are both kept" with scenarios {
+  on_machine(() => {
+    finish(start("--seed 7"), "\r2q")
+    finish(start("--seed 1"), "\r q")
+    whole = save_of(1) else panic("it was saved")
+    half = whole[..whole.size / 2]
+    write_file("state/rain/seed-1", half)
+    finish(start_damaged(), " q")
+    expect save_of(1) == whole
+
+    other = save_of(7) else panic("it was saved")
+    write_file("state/rain/seed-1", other)
+    _ = start_damaged()
+    expect read_file_bytes("state/rain/seed-1.damaged-1") == copy half
+    expect read_file_bytes("state/rain/seed-1.damaged-2") == other and save_of(7) == other
+  })
+}
+
+test "a save that's empty, garbled or against the rules is kept, and looking makes no new one"
+    with scenarios {
+  // This has "thimble" and "slept" together, on a page that allows one change.
+  var pages = List.filled(12, SavedPage {})
+  pages[0] = SavedPage { has_star: true, moves: [:place(12, 0), :place(9, 1), :restart] }
+  forged = save.encode(Save { seed: 1, open_page: 0, pages })
+
+  contents: List<u8> = each([], copy "once upon a time".bytes, forged)
+  on_machine(() => {
+    write_file("state/rain/seed-1", contents)
+    finish(start_damaged(), "q")
+    expect read_file_bytes("state/rain/seed-1.damaged-1") == contents and save_of(1) is none
+  })
+}
+
+test "the message about a damaged save stays until a move, an edit or a turn" with scenarios {
+  on_machine(() => {
+    write_file("state/rain/seed-1", "")
+    game = start_damaged()
+    _ = press(game, "\rx??")
+    wait(2s)
+    expect status(game) == damage_message
+    expect not press(game, each(right, "3", "np", "h")).contains("damaged")
+  })
+}
+
+test "a damaged save that can't be set aside is left alone for the whole run" with scenarios {
+  on_machine(() => {
+    write_file("state/rain/seed-1", "garbled")
+    main_host().edit_disk(disk => disk.denied = ["state/rain/seed-1.damaged-1"])
+    game = start()
+    main_host().edit_disk(disk => disk.denied = [])
+
+    expect shows_rules(game) and press(game, "\r q").contains(question)
+    expect line(game, 1) == "Seed 1   Not saved: the damaged save can't be set aside"
+    expect save_of(1) == copy "garbled".bytes
+  })
+}
+
+test "with no terminal to say so on, a damaged save stays where it is" with scenarios {
+  on_machine(() => {
+    write_file("state/rain/seed-1", "")
+    expect run_command("").exit_code == 1
+    _ = start_damaged()
   })
 }

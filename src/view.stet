@@ -211,6 +211,7 @@ fn describe(notice: Notice, game: Game, selected: Size) -> Text {
   current = level.puzzle.word_at(game.wording, selected)
   match notice {
     :refused(refusal) => explain(refusal)
+    :damaged_save => "This book's save was damaged, so it starts afresh. The old file is kept."
     :nudge => "The hidden paragraph doesn't have \"{current}\" here. Press h for more."
     :answer => {
       key = if level.solution[selected] is some(choice) { choice + 1 } else { 0 }
@@ -232,7 +233,7 @@ fn draw_status(edit frame: Frame, app: App) {
 
     frame.put(0, row, "Every flower is watered, and the ink is dry! {next}", palette.good)
   } else if app.notice is some(notice) {
-    style = if notice is :refused(_) { palette.bad } else { palette.strong }
+    style = if notice is :refused(_) | :damaged_save { palette.bad } else { palette.strong }
     frame.put(0, row, describe(notice, app.game, app.selected), style)
   } else {
     frame.put(0, row, progress(app.game), palette.plain)
