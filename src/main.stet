@@ -13,10 +13,12 @@ import ./view
 
 // Reword a paragraph so that rain trickles through its spaces to the flowers.
 data Options {
-  seed: u64 = 1,  // each number gives a different set of puzzles
+  seed: u64?,  // each number is a book of different puzzles (default: the one saved last, or 1)
 }
 
 Options is cli.Cli { seed as "--seed N" }
+
+const default_seed: u64 = 1
 
 // How long the program has to finish after a signal such as SIGTERM.
 const time_to_stop = 5s
@@ -63,8 +65,9 @@ fn play_unsaved(seed: u64, trouble: Trouble) -> u8 {
 
 fn main() -> u8 {
   options = cli.read<Options>("rain") catch e { return cli.report(e) }
-  seed = options.seed
-  folder = storage.find_folder() else return play_unsaved(seed, :no_folder)
+  folder =
+    storage.find_folder() else return play_unsaved(options.seed else default_seed, :no_folder)
+  seed = options.seed else storage.last_seed(folder) else default_seed
   _lock = storage.lock(folder, seed) catch e {
     if e.reason is not :busy { return play_unsaved(seed, :no_folder) }
     return io.report(1, "rain: seed {seed} is already open in another window")

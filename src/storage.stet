@@ -23,6 +23,22 @@ pub fn lock(folder: Path, seed: u64) -> io.Lock {
   io.lock("{folder}/.lock-{seed}", time_to_let_go)
 }
 
+// Returns the seed of the book that was saved last, or none if there's no telling. A file that's
+// been cut short has no newline, so 71 can't pass for 7.
+pub fn last_seed(folder: Path) -> u64? {
+  text = io.read_text("{folder}/last") catch _ { return none }
+  (try text.strip_suffix("\n")).to_u64()
+}
+
+// The book itself is safe by now, so a failure here only means that there's no telling which was
+// last.
+fn record_last_seed(folder: Path, seed: u64) {
+  if last_seed(folder) == seed { return }
+  io.save("{folder}/last", "{seed}\n") catch _ {
+    io.remove("{folder}/last") catch _ {}
+  }
+}
+
 // One book's save.
 pub type SaveFile { folder: Path, seed: u64 }
 
@@ -68,4 +84,6 @@ pub fn SaveFile.write(edit self, saved: Save) {
   io.save(@path(), save.encode(saved)) catch e {
     fail if e.reason is :full { Trouble.disk_full } else { Trouble.unwritable }
   }
+
+  record_last_seed(@folder, @seed)
 }

@@ -293,3 +293,60 @@ test "with no terminal to say so on, a damaged save stays where it is" with scen
     _ = start_damaged()
   })
 }
+
+test "the book that was saved last opens, and just looking makes no save" with scenarios {
+  on_machine(() => {
+    finish(start("--seed 7"), "\r2q")
+    seventh = save_of(7)
+    looking = start("--seed 1")
+    expect shows_rules(looking)
+    finish(looking, "\r{right}hq")
+    expect save_of(1) is none
+
+    last = start()
+    expect line(last, 1) == "Seed 7" and has_word(last, "cricket") and shows(last, "page is won")
+    finish(last, "q")
+    finish(start("--seed 1"), "\rnq")
+
+    game = start()
+    expect line(game, 1) == "Seed 1" and shows(game, "Page 2:") and not has_star(game)
+    expect save_of(7) == seventh
+  })
+}
+
+test "of two windows, the one that saved last counts, and not the one that ended last"
+    with scenarios {
+  on_machine(() => {
+    (first, second) = (start("--seed 18446744073709551615"), start("--seed 0"))
+    _ = press(first, "\rn")
+    _ = press(second, "\rn")
+    finish(first, "pq")
+    finish(second, "q")
+    expect line(start(), 1) == "Seed 18446744073709551615"
+  })
+}
+
+test "seed 1 opens if there's no telling which book was last" with scenarios {
+  on_machine(() => {
+    finish(start("--seed 71"), "\rnq")
+    if each(true, false) {
+      remove_file("state/rain/last")
+    } else {
+      write_file("state/rain/last", each("", "7", "-7\n", "wet\n", "18446744073709551616\n"))
+    }
+
+    expect press(start(), "\r").contains("Seed 1\n")
+  })
+}
+
+test "a book is saved even if there's no room left to say that it was last" with scenarios {
+  on_machine(() => {
+    finish(start("--seed 7"), "\rnq")
+    size = (save_of(7) else panic("it was saved")).size
+    game = start("--seed 1")
+    main_host().edit_disk(disk => disk.free_bytes = size)
+    expect press(game, "\rn").contains("Seed 1\n")
+    finish(game, "q")
+    expect line(start(), 1) == "Seed 1" and read_file_bytes("state/rain/last") is none
+  })
+}
