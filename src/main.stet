@@ -13,10 +13,11 @@ import ./view
 
 // Reword a paragraph so that rain trickles through its spaces to the flowers.
 data Options {
-  seed: u64?,  // each number is a book of different puzzles (default: the one saved last, or 1)
+  seed: u64?,     // each number is a book of different puzzles (default: the one saved last, or 1)
+  no_save: Bool,  // start afresh, and neither read nor write any save
 }
 
-Options is cli.Cli { seed as "--seed N" }
+Options is cli.Cli { seed as "--seed N", no_save as "--no-save" }
 
 const default_seed: u64 = 1
 
@@ -65,6 +66,10 @@ fn play_unsaved(seed: u64, trouble: Trouble) -> u8 {
 
 fn main() -> u8 {
   options = cli.read<Options>("rain") catch e { return cli.report(e) }
+  if options.no_save {
+    return play_unsaved(options.seed else default_seed, :turned_off)
+  }
+
   folder =
     storage.find_folder() else return play_unsaved(options.seed else default_seed, :no_folder)
   seed = options.seed else storage.last_seed(folder) else default_seed

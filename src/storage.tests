@@ -350,3 +350,30 @@ test "a book is saved even if there's no room left to say that it was last" with
     expect line(start(), 1) == "Seed 1" and read_file_bytes("state/rain/last") is none
   })
 }
+
+test "--no-save starts afresh, asks as it quits, and changes nothing in the folder" with scenarios {
+  on_machine(() => {
+    finish(start("--seed 7"), "\r2q")
+    before = all_files()
+    (arguments, seed, win) = each(("--no-save", 1, " "), ("--seed 7 --no-save", 7, "2"))
+    game = start(arguments)
+    expect shows_rules(game)
+    _ = press(game, "\r")
+    expect line(game, 1) == "Seed {seed}   Not saved: saving is turned off" and not has_star(game)
+    expect press(game, "{win}q").contains(question)
+    finish(game, "y")
+    expect all_files() == before
+  })
+}
+
+test "--no-save makes no folder, and neither is kept out of a book nor keeps anyone out"
+    with scenarios {
+  on_machine(() => {
+    _ = press(start("--no-save"), "\r ")
+    expect not main_host().edit_disk(disk => disk.is_folder("state"))
+    expect press(start(), "\r ").contains("This page is won.")
+    lent = start("--seed 1 --no-save")
+    _ = press(lent, "\r{right}1")
+    expect has_word(lent, "thimble")
+  })
+}
