@@ -65,6 +65,8 @@ None.
 - A folder that opens, but turns out to take no writes, counts as a later write that fails.
 - If a book's save or its folder is deleted while the book is open, the next change saves it all
   again. If another file takes the save's place, the game is "Not saved" until that file goes.
+- Deleting the folder lets a second window into a book that's open. Once one of the two has saved,
+  the other is "Not saved".
 - Without `--seed`, the book that was saved last opens even if its file has been deleted, and so
   starts over. If it's open in another window, the game says so, and doesn't pick another.
 - A game with `--no-save` keeps nobody out of its book.

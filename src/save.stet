@@ -17,6 +17,7 @@ pub table Trouble | reason: Str {
   unreadable      | "the save can't be read"
   not_set_aside   | "the damaged save can't be set aside"
   disk_full       | "the disk is full"
+  replaced        | "another file is in the save's place"
   unwritable      | "the save can't be written"
 }
 

@@ -40,7 +40,12 @@ fn record_last_seed(folder: Path, seed: u64) {
 }
 
 // One book's save.
-pub type SaveFile { folder: Path, seed: u64 }
+pub type SaveFile {
+  folder: Path,
+  seed: u64,
+  // What the file may hold, if only this game has written it since it was read.
+  known: List<List<u8>> = [],
+}
 
 pub fn SaveFile.new(folder: Path, seed: u64) -> SaveFile { SaveFile { folder, seed } }
 
@@ -56,6 +61,7 @@ pub fn SaveFile.open_book(edit self) -> App {
   found = @read() catch _ { return App.new(@seed, :off(:unreadable)) }
   contents = found else return App.new(@seed, :up_to_date)
   if save.decode(contents) is some(saved) and App.resume(saved, @seed) is some(resumed) {
+    @known = [contents]
     return resumed
   }
 
@@ -81,7 +87,17 @@ fn SaveFile.set_aside(self) {
 
 // If this fails, or the game is killed in the middle of it, the file is still a whole save.
 pub fn SaveFile.write(edit self, saved: Save) {
-  io.save(@path(), save.encode(saved)) catch e {
+  // The lock doesn't stop the player from copying a save in, or from deleting the lock's own file.
+  found = @read() catch _ { fail Trouble.unreadable }
+  if found is some(there) and not @known.has(there) { fail Trouble.replaced }
+
+  // A write that fails may still have taken the file's place.
+  contents = save.encode(saved)
+  @known = if found is some(there) { [there, contents] } else { [contents] }
+  {
+    if found is none { io.make_folders(@folder) }
+    io.save(@path(), contents)
+  } catch e {
     fail if e.reason is :full { Trouble.disk_full } else { Trouble.unwritable }
   }
 

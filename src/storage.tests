@@ -377,3 +377,46 @@ test "--no-save makes no folder, and neither is kept out of a book nor keeps any
     expect has_word(lent, "thimble")
   })
 }
+
+test "a save that's copied in while its book is open isn't replaced" with scenarios {
+  on_machine(() => {
+    finish(start(), "\r q")
+    backup = save_of(1) else panic("it was saved")
+    remove_file("state/rain/seed-1")
+    game = start()
+    _ = press(game, each("\r", "\rnp"))
+    write_file("state/rain/seed-1", backup)
+
+    expect press(game, "{right}1q").contains(question) and save_of(1) == backup
+    expect line(game, 1) == "Seed 1   Not saved: another file is in the save's place"
+    remove_file("state/rain/seed-1")
+    finish(game, "xq")
+    expect has_word(start(), "thimble")
+  })
+}
+
+test "if the folder is deleted while a book is open, the next change saves it all again"
+    with scenarios {
+  on_machine(() => {
+    game = start("--seed 7")
+    _ = press(game, "\r2")
+    main_host().run_function(() => io.remove_tree("state"))
+    finish(game, "nq")
+    expect has_star(start())
+  })
+}
+
+test "a write that failed after it took the file's place doesn't stop the next" with scenarios {
+  on_machine(() => {
+    game = start()
+    _ = press(game, "\r{right}1")
+    before = save_of(1)
+    set_disk_fault(:error_after(1))
+    expect press(game, "0").contains("Not saved: the save can't be written")
+      and save_of(1) != before
+    expect press(game, "n").contains("Not saved")
+    set_disk_fault(:ok)
+    finish(game, "q")
+    expect shows(start(), "Page 2:")
+  })
+}
