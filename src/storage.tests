@@ -420,3 +420,51 @@ test "a write that failed after it took the file's place doesn't stop the next" 
     expect shows(start(), "Page 2:")
   })
 }
+
+// Each of these leads to a screen that the ones before it didn't show.
+const steps: List<Text> = ["{right}1", "n", "n"]
+
+// Returns how many of the steps the screen shows to have been taken, or none if it shows no page.
+fn steps_shown(game: HostProcess) -> Size? {
+  if shows(game, "Page 1:") {
+    return if has_word(game, "thimble") { 1 } else { 0 }
+  }
+
+  if shows(game, "Page 2:") { 2 } else if shows(game, "Page 3:") { 3 } else { none }
+}
+
+test "whatever fails, a book reopens no earlier than its last screen that was saved"
+    with scenarios {
+  set_time_limit(120s)
+  on_machine(() => {
+    finish(start("--seed 1"), "\r uq")
+    finish(start("--seed 7"), "\r2q")
+    seventh = save_of(7)
+
+    var seen_saved = 0
+    simulate(() => {
+      game = start("--seed 1")
+      for done, keys in steps {
+        screen = press(game, keys)
+
+        // A key is lost if the game has died, or if term_ui took it back after a panic.
+        if steps_shown(game) != done + 1 { break }
+        if not screen.contains("Not saved") { seen_saved = done + 1 }
+      }
+
+      game.signal(:kill)
+    })
+
+    reopened = start("--seed 1")
+    taken = steps_shown(reopened) else panic("it shows no page")
+    expect taken >= seen_saved and has_star(reopened) and line(reopened, 1) == "Seed 1"
+    expect save_of(7) == seventh
+    if taken > 0 {
+      _ = press(reopened, "p".repeat(taken - 1))
+      expect has_word(reopened, "thimble")
+    }
+
+    _ = press(reopened, "u")
+    expect has_word(reopened, "kite") and has_word(reopened, "wept")
+  })
+}
