@@ -23,10 +23,13 @@ pub fn lock(folder: Path, seed: u64) -> io.Lock {
   io.lock("{folder}/.lock-{seed}", time_to_let_go)
 }
 
+// `inside` refuses a pipe, which would hang the game, and a link, which could lead to a save.
+fn last_path(folder: Path) -> Path { folder.inside("last") else panic("it's a plain name") }
+
 // Returns the seed of the book that was saved last, or none if there's no telling. A file that's
 // been cut short has no newline, so 71 can't pass for 7.
 pub fn last_seed(folder: Path) -> u64? {
-  text = io.read_text("{folder}/last") catch _ { return none }
+  text = io.read_text(last_path(folder)) catch _ { return none }
   (try text.strip_suffix("\n")).to_u64()
 }
 
@@ -34,8 +37,8 @@ pub fn last_seed(folder: Path) -> u64? {
 // last.
 fn record_last_seed(folder: Path, seed: u64) {
   if last_seed(folder) == seed { return }
-  io.save("{folder}/last", "{seed}\n") catch _ {
-    io.remove("{folder}/last") catch _ {}
+  io.save(last_path(folder), "{seed}\n") catch _ {
+    io.remove(last_path(folder)) catch _ {}
   }
 }
 

@@ -1,4 +1,5 @@
 // These tests run the real main on a simulated machine, with a disk of its own.
+import file_details
 import sim
 import server/scenarios {
   CommandResult, HostProcess, run_command, main_host, read_file_bytes, remove_file, set_disk_fault,
@@ -466,5 +467,20 @@ test "whatever fails, a book reopens no earlier than its last screen that was sa
 
     _ = press(reopened, "u")
     expect has_word(reopened, "kite") and has_word(reopened, "wept")
+  })
+}
+
+test "a link can't lead one book's writes into another's save" with scenarios {
+  on_machine(() => {
+    finish(start("--seed 7"), "\r2q")
+    seventh = save_of(7)
+    remove_file("state/rain/last")
+    main_host().run_function(() => {
+      file_details.make_symlink("seed-7", "state/rain/last")
+      file_details.make_symlink("seed-7", "state/rain/seed-1")
+    })
+
+    finish(start_damaged(), " q")
+    expect save_of(7) == seventh and has_word(start(), "slept")
   })
 }
