@@ -1,10 +1,13 @@
 // Types into the built program, PROGRAM, on a terminal of its own, and checks what it draws.
 //
-// Keep this to starting, a key or two and quitting. Test whole screens with a ui.Session.
+// Keep this to what only the built program shows. Test whole screens with a ui.Session.
 import exec
+import io
 import settings
 import tasks
 import extra/tui
+import /src/game { Move }
+import /src/save { Save, SavedPage }
 
 type Window { child: exec.Child, screen: tui.Pane }
 
@@ -44,7 +47,7 @@ fn Window.quit(self) {
   if not exec.wait_for_end(@child) is :exited(0) { panic("it didn't end cleanly") }
 }
 
-fn main() {
+fn play_and_come_back() {
   var first = Window.open()
   first.press("", "Press Enter to play")
   first.press("\r", "0 of 1 used")
@@ -58,4 +61,32 @@ fn main() {
   second.press("", "Page 12")
   second.press("n", "This page is won.")
   second.quit()
+}
+
+// The save puts "thimble" for "kite" on page 1 of seed 1, and takes it out again, 5,000 times.
+fn undo_a_long_history() {
+  var pages = List.filled(12, SavedPage {})
+  pages[0].moves =
+    List.filled_by(10_000, step => if step % 2 == 0 { Move.place(12, 0) } else { :restore(12) })
+  io.save("state/rain/seed-1", save.encode(Save { seed: 1, open_page: 0, pages }))
+
+  var window = Window.open()
+  window.press("", "0 of 1 used")
+  began = Clock.monotonic()
+  for _ in 0..50 {
+    window.press("u", "1 of 1 used")
+    window.press("u", "0 of 1 used")
+  }
+
+  each_key = (Clock.monotonic() - began) / 100
+  if each_key > 100ms { panic("a key took {each_key}") }
+  window.quit()
+
+  saved = save.decode(io.read("state/rain/seed-1")) else panic("the save is damaged")
+  if saved.pages[0].moves.size != 9900 { panic("it didn't save each undo") }
+}
+
+fn main() {
+  play_and_come_back()
+  undo_a_long_history()
 }
