@@ -36,6 +36,22 @@ pub type App {
     }
   }
 
+  // A change to the open page, the stars or any page's moves makes a save due, unless saving is
+  // off. Nothing else does, and only `save` brings a book up to date.
+  claim every method except [save, mark_changed] {
+    if old @saving is :off(_)
+        or (@page == old @page
+          and @solved == old @solved
+          and (every page: Size {
+            history(page, @page, @game, @shelved)
+              == history(page, old @page, old @game, old @shelved)
+          })) {
+      @saving == old @saving
+    } else {
+      @saving is :due
+    }
+  }
+
 // Both hints are about the selected word. A nudge says that it's wrong, and an answer what's right.
 pub type Notice = refused(Refusal) | nudge | answer | damaged_save
 
@@ -64,10 +80,27 @@ pub fn App.after_damage(seed: u64) -> App {
 // Opens a book as it was saved. Returns none if the save is another seed's, or holds something that
 // the rules forbid.
 pub fn App.resume(saved: Save, seed: u64) -> App? {
+  claim if result is some(app) { app.seed == seed and app.is_held_by(saved) }
+  claim if result is some(app) {
+    every page: Size {
+      if app.game_on(page) is some(opened) { opened.level == book.level(page, seed) }
+    }
+  }
+
   if saved.seed != seed or saved.pages.size != book.recipes.size { return none }
 
   var games = Map<Size, Game>(), solved = Set<Size>()
   for page, kept in saved.pages {
+    invariant every star in solved { star < page }
+    invariant every opened, left in games {
+      opened < page and left.level == book.level(opened, seed)
+    }
+
+    invariant every done in 0..page {
+      solved.has(done) == saved.pages[done].has_star
+        and saved.pages[done].moves == if games.get(done) is some(left) { left.moves } else { [] }
+    }
+
     if kept.has_star { solved.add(page) }
     if kept.moves.is_empty() and page != saved.open_page { continue }
     replayed = try Game.replay(book.level(page, seed), kept.moves)
@@ -91,6 +124,13 @@ pub fn App.resume(saved: Save, seed: u64) -> App? {
 
 // Passes the whole book to `write`, if there's a change that hasn't been saved.
 pub fn App.save(edit self, write: fn(Save) fails Trouble) {
+  claim identical(self, App { ..old self, saving: @saving })
+  claim if old @saving is :up_to_date | :off(_) {
+    @saving == old @saving
+  } else {
+    @saving is :up_to_date | :failed(_)
+  }
+
   if @saving is :up_to_date | :off(_) { return }
   write(@to_save()) catch trouble {
     @saving = :failed(trouble)
@@ -105,6 +145,8 @@ fn App.mark_changed(edit self) {
 }
 
 fn App.to_save(self) -> Save {
+  claim @is_held_by(result)
+
   var pages = List<SavedPage>()
   for page in 0..book.recipes.size {
     pages.push(SavedPage { has_star: @solved.has(page), moves: @moves_on(page) })
@@ -114,6 +156,8 @@ fn App.to_save(self) -> Save {
 }
 
 fn App.moves_on(self, page: Size) -> List<Move> {
+  claim result == history(page, @page, @game, @shelved)
+
   if page == @page { return @game.moves }
   if @shelved.get(page) is some(left) { left.moves } else { [] }
 }
@@ -127,6 +171,22 @@ pub fn App.is_finished(self) -> Bool { @solved.size == book.recipes.size }
 // Returns a page's game, or none if it has never been opened.
 spec fn App.game_on(self, page: Size) -> Game? {
   if page == @page { @game } else { @shelved.get(page) }
+}
+
+// Returns a page's moves. It takes an App's fields, so that the App's own claims can use it.
+spec fn history(page: Size, open_page: Size, game: Game, shelved: Map<Size, Game>) -> [Move] {
+  if page == open_page { return game.moves }
+  if shelved.get(page) is some(left) { left.moves } else { [] }
+}
+
+// Whether the save has this book's seed, its open page, and each page's star and moves.
+spec fn App.is_held_by(self, saved: Save) -> Bool {
+  saved.seed == @seed
+    and saved.open_page == @page
+    and saved.pages.size == book.recipes.size
+    and (every page, kept in saved.pages {
+      kept.has_star == @solved.has(page) and kept.moves == history(page, @page, @game, @shelved)
+    })
 }
 
 // Goes forward or back by some pages, round the ends of the book. A page is built when it's first
@@ -145,12 +205,13 @@ pub fn App.turn(edit self, pages: Int) {
     other == @page or @game_on(other) == (old self).game_on(other)
   }
 
-  if pages % book.recipes.size != 0 { @mark_changed() }
+  from = @page
   @shelved[@page] = @game
   @page = (@page + pages).floor_mod(book.recipes.size)
   @game = @shelved.swap_remove(@page) else Game.new(book.level(@page, @seed))
   @selected = first_open_slot(@game.level)
   @notice = none
+  if @page != from { @mark_changed() }
 }
 
 // After a win, goes on to the next page that hasn't been solved.

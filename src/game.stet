@@ -18,7 +18,29 @@ pub type Game {
   // Undo leads all the way back to the opening paragraph.
   claim (if @past.is_empty() { @wording } else { @past[0] }).all(entry => entry is none)
 
+  claim @moves.size == @past.size
+    and (every step in 0..@moves.size {
+      leads(@past[step], @moves[step], @wording_after(step + 1))
+    })
+
 pub type Move = place(slot: Size, choice: Size) | restore(slot: Size) | restart
+
+// Whether this move changes the one wording into the other.
+spec fn leads(before: Wording, move: Move, after: Wording) -> Bool {
+  after != before and after.size == before.size and match move {
+    :place(slot, choice) => slot < after.size
+      and after[slot] == choice
+      and (every other, entry in before {
+        other == slot or after[other] == if entry == choice { none } else { entry }
+      })
+    :restore(slot) => slot < after.size and after == before.with_item_at(slot, none)
+    :restart => after.all(entry => entry is none)
+  }
+}
+
+spec fn Game.wording_after(self, steps: Int) -> Wording {
+  if 0 <= steps < @past.size { @past[steps] } else { @wording }
+}
 
 pub type Refusal = does_not_fit | no_changes_left | none_free
 
@@ -61,6 +83,7 @@ spec fn Game.follows(self, before: Game) -> Bool {
 // Moves on to a new wording, in a way that can be undone.
 fn Game.adopt(edit self, take wording: Wording, move: Move) {
   proved require @level.puzzle.is_fair(wording)
+  proved require wording == @wording or leads(@wording, move, wording)
 
   if wording == @wording { return }
   @past.push(replace(edit @wording, wording))
@@ -150,8 +173,33 @@ pub fn Game.undo(edit self) {
 // Makes these moves again, by the same rules as the player's. Returns none if one of them is
 // refused or changes nothing, since no game has such a move.
 pub fn Game.replay(take level: Level, moves: [Move]) -> Game? {
+  claim if result is some(game) { game.level == level and game.moves == moves }
+
+  // Any game's moves bring back that very game, with its words and all that it can undo.
+  claim every played: Game {
+    if played.level == level and played.moves == moves { result == played }
+  }
+
   var game = Game.new(level)
   for made, move in moves {
+    invariant game.level == old level and game.moves == moves[..made]
+    invariant every played: Game {
+      if played.level == old level and played.moves == moves {
+        game.past == played.past[..made] and game.wording == played.wording_after(made)
+      }
+    }
+
+    // A word that the played game put in a new place took a change, so there's one left for it.
+    prove every played: Game {
+      if played.level == old level and played.moves == moves and move is :place(slot, choice) {
+        played.level.puzzle.is_fair(played.wording_after(made + 1))
+          and leads(game.wording, move, played.wording_after(made + 1))
+          and (game.wording[slot] is not none
+            or game.wording.has(choice)
+            or played.wording_after(made + 1) == game.wording.with_item_at(slot, choice))
+      }
+    }
+
     match move {
       :place(slot, choice) => game.place(slot, choice) catch _ { return none }
       :restore(slot) => if slot < game.wording.size { game.restore(slot) }

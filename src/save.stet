@@ -25,6 +25,8 @@ const checksum_size = 4
 
 // A checksum comes last, since a garbled move could still be a legal one.
 pub fn encode(save: Save) -> List<u8> {
+  claim decode(result) == save
+
   var contents = bytes.encode(save)
   contents.put_be32(crc.crc32(0, contents))
   contents
