@@ -68,6 +68,9 @@ fn search(
 
       if not puzzle.fits(slot, choice) or wording.has(choice) { continue }
       wording[slot] = choice
+
+      // A wording that's still to be found, and has this word here, is in reach of the deeper
+      // search.
       prove every goal: Wording {
         if is_in_reach(puzzle, goal, start, first_slot, changes_left)
             and not found.has(goal)
