@@ -1,7 +1,10 @@
 # Notes
 
 ## Open questions
-None.
+- Should the rules and "The window is too small" say "Not saved" too? They show nothing of the book,
+  so for now they don't, and they don't count as screens for rule 9.
+- Should a hint take away the message about a damaged save? It moves the selection and needs the
+  status line, so for now it does.
 
 ## What must always hold
 1. Water moves only through spaces, one line at a time, directly or diagonally down.
@@ -16,7 +19,7 @@ None.
    star or any page has something to undo.
 8. A won page offers no swap, put-back or hint.
 9. However the game ends, a book reopens exactly as it stood at one moment, no earlier than its last
-   screen of a page without "Not saved".
+   screen without "Not saved".
 10. Whatever a save holds, no page ever has a word from outside its bank or more changes than it
     states, even after undoing.
 11. Playing one book never changes another's save.
@@ -69,4 +72,5 @@ None.
   the other is "Not saved".
 - Without `--seed`, the book that was saved last opens even if its file has been deleted, and so
   starts over. If it's open in another window, the game says so, and doesn't pick another.
+- The game never saves through a link. A write fails if `seed-N` is one.
 - A game with `--no-save` keeps nobody out of its book.

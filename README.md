@@ -22,8 +22,11 @@ waters every flower and misses the inkwell.
 It needs a UTF-8 terminal of at least 78 by 22.
 
     stet build -o tmp/rain
-    tmp/rain             # twelve pages, from one flower and one change to three and four
-    tmp/rain --seed 7    # the same stories with other words, and so other puzzles
+    tmp/rain             # the book that was saved last, or else seed 1
+    tmp/rain --seed 7    # another book: the same stories with other words, and so other puzzles
+    tmp/rain --no-save   # for a friend: it starts afresh, and doesn't read or write your saves
+
+A book has twelve pages, from one flower and one change to three and four.
 
 A drop falls into the space directly below it, or else the one to its left, or else the one to its
 right. If there's none, it soaks in. Each page says how many words you may change. A page that
@@ -40,7 +43,24 @@ you've won is locked until you undo or restart it.
 | Enter | go on after a win |
 | n, p | turn to the next or the previous page |
 | ? | show the rules |
-| q | quit. Nothing is saved, so if you have a star or anything to undo, it asks first, and y confirms |
+| q | quit. If the game is "Not saved" and you have a star or anything to undo, it asks first, and y confirms |
+
+## Saves
+The game saves each change before it shows it, and reopens where you left it. Each seed is a book
+with its own save: its stars, its open page, and every page's words and whole undo history. The
+selection and messages aren't kept, and just looking makes no save.
+
+A save is the file `seed-N`, as in `seed-7`, in `$XDG_STATE_HOME/rain`, or else in
+`$HOME/.local/state/rain`. The folder is made if it's missing. **Deleting the file starts that book
+over.** The folder also has `last`, which names the book that was saved last, and an empty `.lock-N`
+for each book that's been opened. The tests use folders of their own, and never touch yours.
+
+- Different books can be open at once, but each in only one window.
+- A damaged save is kept as `seed-7.damaged-1`, or the next number that's free, and its book starts
+  afresh.
+- If the game can't save, you can still play, and "Not saved" follows the seed, with the reason.
+  After a write fails, it tries again at every change and at q. If it couldn't use the folder, read
+  the save or set a damaged one aside at the start, it saves nothing in that run.
 
 ## How sure it is
 **Proved,** for calls that return
@@ -68,12 +88,21 @@ you've won is locked until you undo or restart it.
   end of the book (src/app.stet). That `--seed` sets that seed, and that the builder's random choices
   depend on it, is only tested.
 - A page that's won ignores swaps, put-backs and hints, and the arrows don't move its selection. Any
-  swap that wins earns the page its star, no page gets one without a win, and no star is taken away
-  (src/app.stet). That it looks locked is only tested.
-- The rules let you quit without a question exactly when you have no star and no page has anything to
-  undo, and then no page has a changed word. Asking and staying change nothing but the question
-  (src/app.stet, src/game.stet). That q goes by these rules, that only y or Y then quits, and that no
-  other key but Ctrl-C ends the game, is only tested.
+  swap that wins earns the page its star, no page gets one in play without a win, and no star is
+  taken away (src/app.stet). That it looks locked is only tested.
+- The rules let you quit without a question exactly when the book counts as saved, or you have no
+  star and no page has anything to undo, and then no page has a changed word. Asking and staying
+  change nothing but the question (src/app.stet, src/game.stet). That q goes by these rules, that only
+  y or Y then quits, and that no other key but Ctrl-C ends the game, is only tested.
+- Unless saving is off, each change to the stars, the open page or a page's moves makes a save due,
+  and no other move, edit, hint or turn does (src/app.stet). That it's written before the screen shows
+  it, and counts as saved only if that worked, is only tested.
+- A save has the book's seed, open page, stars and every page's moves, and its bytes read back the
+  same. A book that's resumed from one has just those, on that seed's puzzles. Replaying a page's
+  moves gives back exactly its words and undo history (src/save.stet, src/app.stet, src/game.stet).
+  That the game never takes its own save for a damaged one is only tested.
+- Whatever a save holds, no page has a word from outside its bank or more changes than it states,
+  even after undoing (src/game.stet).
 
 **Checked whenever a level is built:** its hidden paragraph keeps to the bank and to the stated
 number of changes, and wins. Its opening waters no flower, and no wording wins in fewer changes.
@@ -85,6 +114,10 @@ shorter way misses none (src/level.stet, src/builder.stet, src/solver.stet).
   pages are built with a few seeds, and the first five with generated ones.
 - That a bank has no word twice and none that's in a blank of the opening, that a page meant to have
   a fork has one, and that the inkwell rules out a wording that would otherwise win.
+- All that touches a file: where saves go, which book opens, the lock, `--no-save`, noticing damage and
+  setting it aside, and that one book never changes another's save. The real main runs on a simulated
+  machine, with kills, power cuts and a failing disk (src/storage.tests). The built program is timed
+  with 10,000 steps to undo (test/run.stet).
 - Which key does what, where the arrows go, and that no key changes a page that's out of sight. One
   test wins all twelve pages by keys.
 - The screen. On every page, tests read back the words, the highlight, each mark of the rain, the
