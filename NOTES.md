@@ -1,10 +1,9 @@
 # Notes
 
 ## Open questions
-- Should the rules and "The window is too small" say "Not saved" too? They show nothing of the book,
-  so for now they don't, and they don't count as screens for rule 9.
-- Should a hint take away the message about a damaged save? It moves the selection and needs the
-  status line, so for now it does.
+- Should `>` and `<` throw away progress that's "Not saved"? The ticket says that they end the game
+  "there and then", but rule 7 forbids that when there's something to lose. So for now, in just that
+  case, they ask first, as q does.
 
 ## What must always hold
 1. Water moves only through spaces, one line at a time, directly or diagonally down.
@@ -24,6 +23,9 @@
     states, even after undoing.
 11. Playing one book never changes another's save.
 12. A save that the game hasn't read is never replaced, and a damaged one is kept unchanged.
+13. After `>` or `<`, every puzzle, word, star and undo step that I see belongs to the seed under the
+    title, and my changes go into that book's save alone.
+14. Changing books never lets two windows into one save.
 
 ## Other rules
 - The margin isn't a space. Only the single space between two words carries water, and the blank
@@ -48,23 +50,36 @@
 - Enter after a win goes to the next unsolved page, round the end of the book, or stays if there's
   none.
 - While the window is too small, q works as usual and the game's other keys do nothing.
-- The question that q asks takes the place of a page's status line, of the last line of the rules, or
-  of "The window is too small". In a narrow window it wraps, and as much shows as fits.
-- At the question, y or Y quits with status 0. Any other key, even q, only takes the question away.
-  Resizing, pasting and Ctrl-Z, which still suspends, leave it up.
+- On any page, won or not, `>` opens the book whose seed is one higher, and `<` the one that's one
+  lower. Seed 0 comes after the largest. They do nothing on the rules.
+- A book that `>` or `<` opens is as `--seed` would open it at that moment, but always skips the rules.
+  Opening it saves nothing, and doesn't make it the one that was saved last. The book that was left is
+  free for another window at once.
+- If the book that `>` or `<` asks for is open in another window, nothing changes and nothing is asked.
+  The status line says "Seed 2 is already open in another window.", even on a won page. Any key takes
+  that away, unless the window is too small, and also does what it usually does. A message that it
+  covered is still there.
+- With something to lose, `>` and `<` ask "Change books and lose your progress?". The other book isn't
+  read or held until the answer, so another window may get to it first.
+- A question takes the place of a page's status line, of the last line of the rules, or of "The window
+  is too small". In a narrow window it wraps, and as much shows as fits.
+- At a question, y or Y quits with status 0, or changes books. Any other key, even q, `>` or `<`, only
+  takes the question away. Resizing, pasting and Ctrl-Z, which still suspends, leave it up.
 - Ctrl-C and signals end the game at once, with or without the question.
 - Every seed keeps its puzzles, from one version to the next.
 - A key that changes the stars, the open page or a page's words is saved before the screen shows it.
-  No other key writes anything, except that q tries a failed save again. Ctrl-C and y don't.
+  No other key writes anything, except that q, `>` and `<` try a failed save again. Ctrl-C and y
+  don't.
 - A book with a save skips the rules, and opens with its page's first underlined word selected.
 - The line under a page's title has the seed, and then any "Not saved" and its reason. The rules and
-  "The window is too small" show neither.
+  "The window is too small" show neither, and don't count as screens for rule 9.
 - A save is damaged if it's empty, cut short, garbled or another seed's, or holds what no play could
   lead to. Its book opens afresh on page 1, skipping the rules, and has no save until the next change.
 - The message about a damaged save goes at an arrow, a page turn, a hint or any key that edits, even
   one that changes nothing.
-- If the folder can't be used at the start, the save can't be read or a damaged one can't be set
-  aside, the book starts afresh with the rules, and nothing is saved for that whole run.
+- If the folder can't be used as a book opens, its save can't be read or a damaged one can't be set
+  aside, the book starts afresh, with the rules if it's the run's first. Nothing is saved while it
+  stays open. That's decided again each time that a book opens.
 - A folder that opens, but turns out to take no writes, counts as a later write that fails.
 - If a book's save or its folder is deleted while the book is open, the next change saves it all
   again. If another file takes the save's place, the game is "Not saved" until that file goes.
@@ -73,4 +88,5 @@
 - Without `--seed`, the book that was saved last opens even if its file has been deleted, and so
   starts over. If it's open in another window, the game says so, and doesn't pick another.
 - The game never saves through a link. A write fails if `seed-N` is one.
-- A game with `--no-save` keeps nobody out of its book.
+- `--no-save` lasts for the whole run. Each book opens afresh, even one that was played earlier in the
+  run, and the game neither keeps anyone out of a book nor is kept out.
