@@ -6,10 +6,8 @@ import io
 import screen_io { ScreenIo }
 import terminal
 import extra/term_ui as ui
-import ./app { App }
-import ./save { Trouble }
-import ./storage { SaveFile }
-import ./view
+import ./sitting { Reservation, Saves, Sitting }
+import ./storage { HeldLocks, Locks }
 
 // Reword a paragraph so that rain trickles through its spaces to the flowers.
 data Options {
@@ -24,22 +22,16 @@ const default_seed: u64 = 1
 // How long the program has to finish after a signal such as SIGTERM.
 const time_to_stop = 5s
 
-// A book, and the file that it's saved in unless saving is off.
-data Sitting { app: App, file: SaveFile? = none }
-
-fn Sitting.show(edit self) {
-  view.show(edit @app, saved => {
-    edit file = @file else panic("saving is off in a game with no file")
-    file.write(saved)
-  })
-}
+// A game that has just been ended may take a moment to let go of its lock.
+const time_to_let_go = 500ms
 
 // Takes over the terminal, runs the view until it ends, and then puts the terminal back.
-fn run_on_screen(open: fn() -> Sitting) -> ui.Ending {
+fn run_on_screen(reservation: Reservation) -> ui.Ending {
   (ending, received) = terminal.full_screen(time_to_stop, screen => with ScreenIo = screen.io() {
-    var sitting = open()
+    // The book is opened only once there's a screen to show it on.
+    var current = Sitting.open(reservation)
     ui.run(
-      edit sitting,
+      edit current,
       ui.Options { uses_mouse: false },
       (edit draft, edit provider) => with ui.View = edit provider { draft.show() },
     )
@@ -50,9 +42,13 @@ fn run_on_screen(open: fn() -> Sitting) -> ui.Ending {
   ending
 }
 
-// `open` is called only once there's a screen to show the book on.
-fn play(open: fn() -> Sitting) -> u8 {
-  ending = run_on_screen(open) catch e { return io.report(1, "rain: can't use the terminal: {e}") }
+fn play(saves: Saves, seed: u64) -> u8 {
+  reservation = sitting.reserve(saves, seed, time_to_let_go)
+    else return io.report(1, "rain: seed {seed} is already open in another window")
+
+  ending = run_on_screen(reservation) catch e {
+    return io.report(1, "rain: can't use the terminal: {e}")
+  }
 
   match ending {
     :quit => 0
@@ -60,26 +56,14 @@ fn play(open: fn() -> Sitting) -> u8 {
   }
 }
 
-fn play_unsaved(seed: u64, trouble: Trouble) -> u8 {
-  play(() => Sitting { app: App.new(seed, :off(trouble)) })
+fn find_saves(options: Options) -> Saves {
+  if options.no_save { return :off(:turned_off) }
+  :kept_in(storage.find_folder() else return :off(:no_folder))
 }
 
 fn main() -> u8 {
   options = cli.read<Options>("rain") catch e { return cli.report(e) }
-  if options.no_save {
-    return play_unsaved(options.seed else default_seed, :turned_off)
-  }
-
-  folder =
-    storage.find_folder() else return play_unsaved(options.seed else default_seed, :no_folder)
-  seed = options.seed else storage.last_seed(folder) else default_seed
-  _lock = storage.lock(folder, seed) catch e {
-    if e.reason is not :busy { return play_unsaved(seed, :no_folder) }
-    return io.report(1, "rain: seed {seed} is already open in another window")
-  }
-
-  play(() => {
-    var file = SaveFile.new(folder, seed)
-    Sitting { app: file.open_book(), file }
-  })
+  saves = find_saves(options)
+  seed = options.seed else saves.last_seed() else default_seed
+  with Locks = HeldLocks.new() { play(saves, seed) }
 }

@@ -12,17 +12,6 @@ pub fn find_folder() -> Path? {
   }
 }
 
-// A game that has just been ended may take a moment to let go of its lock.
-const time_to_let_go = 500ms
-
-// Makes the folder if it's missing, and keeps other games out of this book until the lock is
-// dropped or the process ends. Fails with :busy if the book is open already. The lock has a file of
-// its own, since each write puts a new file in the save's place.
-pub fn lock(folder: Path, seed: u64) -> io.Lock {
-  io.make_folders(folder)
-  io.lock("{folder}/.lock-{seed}", time_to_let_go)
-}
-
 // `inside` refuses a pipe, which would hang the game, and a link, which could lead to a save.
 fn last_path(folder: Path) -> Path { folder.inside("last") else panic("it's a plain name") }
 
@@ -42,6 +31,16 @@ fn record_last_seed(folder: Path, seed: u64) {
   }
 }
 
+// The locks that keep other windows out of this one's books. They're behind a port because term_ui
+// copies the game's state for each event, and a lock can't be copied.
+pub shared port Locks = HeldLocks { add }
+
+pub type HeldLocks { by_seed: Map<u64, io.Lock> }
+
+pub fn HeldLocks.new() -> HeldLocks { HeldLocks { by_seed: Map() } }
+
+fn HeldLocks.add(edit self, seed: u64, take lock: io.Lock) { @by_seed[seed] = lock }
+
 // One book's save.
 pub type SaveFile {
   folder: Path,
@@ -50,7 +49,16 @@ pub type SaveFile {
   known: List<List<u8>> = [],
 }
 
-pub fn SaveFile.new(folder: Path, seed: u64) -> SaveFile { SaveFile { folder, seed } }
+// The lock has a file of its own, since each write puts a new file in the save's place.
+fn lock_path(folder: Path, seed: u64) -> Path { "{folder}/.lock-{seed}" }
+
+// Makes the folder if it's missing, and adds the book's lock to Locks. Fails with :busy if the book
+// is still open in another window after `wait`.
+pub fn SaveFile.lock(folder: Path, seed: u64, wait: Duration) -> SaveFile {
+  io.make_folders(folder)
+  Locks.add(seed, io.lock(lock_path(folder, seed), wait))
+  SaveFile { folder, seed }
+}
 
 fn SaveFile.path(self) -> Path { "{@folder}/seed-{@seed}" }
 
