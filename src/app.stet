@@ -19,8 +19,8 @@ pub type App {
   // What to tell the player, until she does something else.
   pub readonly notice: Notice? = none,
   pub shows_help: Bool = true,
-  // Whether the player is being asked if she really means to quit.
-  pub readonly is_asking: Bool = false,
+  // How the player chose to leave, while she's being asked if she really means it.
+  pub readonly question: Exit? = none,
   pub readonly saving: Saving,
 }
   // No star is ever taken away, and the set of puzzles never changes.
@@ -56,6 +56,9 @@ pub type App {
 pub type Notice = refused(Refusal) | nudge | answer | damaged_save
 
 pub type Edit = place(Size) | cycle | restore
+
+// The ways to end a game. A book is named by its seed.
+pub type Exit = quit | book(u64)
 
 // A save is due from a change until it's been tried. Once saving is off, it stays off.
 pub type Saving = up_to_date | due | failed(Trouble) | off(Trouble)
@@ -289,7 +292,7 @@ pub fn App.restart(edit self) {
 }
 
 // Returns true if the game can end at once. If there's something to lose, it asks instead.
-pub fn App.try_to_quit(edit self) -> Bool {
+pub fn App.try_to_leave(edit self, exit: Exit) -> Bool {
   claim result
     == (@saving is :up_to_date
       or (@solved.is_empty()
@@ -297,7 +300,7 @@ pub fn App.try_to_quit(edit self) -> Bool {
           if @game_on(page) is some(opened) { not opened.can_undo() }
         })))
 
-  claim identical(self, App { ..old self, is_asking: not result })
+  claim identical(self, App { ..old self, question: if result { none } else { exit } })
 
   // No changed word is lost without a question.
   claim every page: Size {
@@ -306,14 +309,18 @@ pub fn App.try_to_quit(edit self) -> Bool {
     }
   }
 
-  has_progress =
-    not @solved.is_empty() or @game.can_undo() or @shelved.any((_, left) => left.can_undo())
-  @is_asking = has_progress and @saving is not :up_to_date
-  not @is_asking
+  @question = if @has_something_to_lose() { exit } else { none }
+  @question is none
 }
 
-pub fn App.stay(edit self) {
-  claim identical(self, App { ..old self, is_asking: false })
+pub fn App.has_something_to_lose(self) -> Bool {
+  has_progress =
+    not @solved.is_empty() or @game.can_undo() or @shelved.any((_, left) => left.can_undo())
+  has_progress and @saving is not :up_to_date
+}
 
-  @is_asking = false
+pub fn App.drop_question(edit self) {
+  claim identical(self, App { ..old self, question: none })
+
+  @question = none
 }

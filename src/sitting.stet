@@ -1,8 +1,9 @@
 // The book that's open in this window, together with its save.
 import system { Path }
+import extra/term_ui as ui
 import ./app { App }
 import ./save { Trouble }
-import ./storage { SaveFile }
+import ./storage { Locks, SaveFile }
 import ./view
 
 // Where saves are kept for the whole run, or why none are.
@@ -39,8 +40,32 @@ pub fn Sitting.open(take reservation: Reservation) -> Sitting {
 }
 
 pub fn Sitting.show(edit self) {
-  view.show(edit @app, saved => {
+  @release_other_books()
+  next_book = view.show(edit @app, saved => {
     edit file = @file else panic("saving is off in a game with no file")
     file.write(saved)
+  })
+
+  if next_book is some(seed) { @change_book(seed) }
+}
+
+// The screen is frozen while it waits for another window to let go of a book, so it doesn't wait
+// for long.
+const time_to_let_go = 100ms
+
+fn Sitting.change_book(edit self, seed: u64) {
+  reservation = reserve(@saves, seed, time_to_let_go) else return
+  self = Sitting.open(reservation)
+  @app.shows_help = false
+}
+
+// If an event panics, term_ui goes back to the book that was open before it. So a book that's been
+// left stays locked until the next event, which a timer brings at once unless a key comes first.
+fn Sitting.release_other_books(self) {
+  if not Locks.has_other_than(@app.seed) { return }
+  if ui.every("release", 1ms) { Locks.keep_only(@app.seed) }
+  ui.intercept_keys(_ => {
+    Locks.keep_only(@app.seed)
+    false
   })
 }

@@ -33,13 +33,17 @@ fn record_last_seed(folder: Path, seed: u64) {
 
 // The locks that keep other windows out of this one's books. They're behind a port because term_ui
 // copies the game's state for each event, and a lock can't be copied.
-pub shared port Locks = HeldLocks { add }
+pub shared port Locks = HeldLocks { add, has_other_than, keep_only }
 
 pub type HeldLocks { by_seed: Map<u64, io.Lock> }
 
 pub fn HeldLocks.new() -> HeldLocks { HeldLocks { by_seed: Map() } }
 
 fn HeldLocks.add(edit self, seed: u64, take lock: io.Lock) { @by_seed[seed] = lock }
+
+fn HeldLocks.has_other_than(self, seed: u64) -> Bool { @by_seed.any((held, _) => held != seed) }
+
+fn HeldLocks.keep_only(edit self, seed: u64) { @by_seed.retain((held, _) => held == seed) }
 
 // One book's save.
 pub type SaveFile {

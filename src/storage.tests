@@ -484,3 +484,166 @@ test "a link can't lead one book's writes into another's save" with scenarios {
     expect save_of(7) == seventh and has_word(start(), "slept")
   })
 }
+
+fn selected(game: HostProcess) -> List<Text> {
+  cells.styled(frame(game), style => style.reverse and style.underline)
+}
+
+fn is_at(game: HostProcess, seed: u64, page: Size, word: Str) -> Bool {
+  line(game, 1) == "Seed {seed}" and shows(game, "Page {page}:") and selected(game) == ["{word}"]
+}
+
+fn is_won_with(game: HostProcess, word: Str) -> Bool {
+  has_word(game, word) and has_star(game) and shows(game, "This page is won.")
+}
+
+fn is_refused(seed: u64) -> Bool {
+  run_command("--seed {seed}") == CommandResult {
+    exit_code: 1,
+    stderr: "rain: seed {seed} is already open in another window\n",
+  }
+}
+
+test "> and < open the next book and the one before, but not from the rules" with scenarios {
+  on_machine(() => {
+    game = start()
+    _ = press(game, ">")
+    expect shows_rules(game)
+    _ = press(game, "\r")
+    expect is_at(game, 1, 1, "wept")
+    for key in [" ", "\r", ">"] { _ = press(game, key) }
+    expect is_at(game, 2, 1, "small") and not has_star(game)
+    _ = press(game, "<")
+    expect is_at(game, 1, 2, "mole") and has_star(game)
+  })
+}
+
+test "each book has its own undo steps and save, and opening one is only looking" with scenarios {
+  on_machine(() => {
+    first = start()
+    expect press(first, "\r{right}1>u").contains("0 of 1 used") and is_at(first, 2, 1, "small")
+    finish(first, "q")
+    expect save_of(2) is none
+
+    second = start()
+    expect line(second, 1) == "Seed 1" and has_word(second, "thimble")
+    before = save_of(1)
+    _ = press(second, ">1")
+    expect has_word(second, "speckled") and save_of(1) == before
+    second.signal(:kill)
+
+    third = start()
+    expect line(third, 1) == "Seed 2" and is_won_with(third, "speckled")
+    _ = press(third, "<u")
+    expect line(third, 1) == "Seed 1" and has_word(third, "kite") and not has_star(third)
+  })
+}
+
+test "looking at a book that has a save doesn't make it the last" with scenarios {
+  on_machine(() => {
+    finish(start("--seed 2"), "\r1q")
+    finish(start("--seed 1"), "\r >q")
+    expect line(start(), 1) == "Seed 1"
+  })
+}
+
+test "10 comes after 9, and the seeds go round between the largest and 0" with scenarios {
+  on_machine(() => {
+    ninth = start("--seed 9")
+    _ = press(ninth, "\r>")
+    expect is_at(ninth, 10, 1, "soggy")
+    _ = press(ninth, "{right}{right}3")
+    expect is_won_with(ninth, "sighed")
+    finish(ninth, "q")
+    expect all_files().keys().filter(path => path.contains("seed-")) == ["state/rain/seed-10"]
+
+    game = start("--seed 0")
+    _ = press(game, "\r")
+    expect is_at(game, 0, 1, "blackbird") and not has_star(game)
+    _ = press(game, "<")
+    expect is_at(game, u64.max_value(), 1, "rumpled")
+    _ = press(game, ">")
+    expect is_at(game, 0, 1, "blackbird")
+  })
+}
+
+test "only the open book is held, however fast the keys come" with scenarios {
+  on_machine(() => {
+    (keys, seed) = each((">", 2), ("><", 1), (">>><", 3), ("<>><>", 2), (">\x1a", 2))
+    _ = press(start(), "\r{keys}")
+    for other in 0..=4 { expect is_refused(u64(other)) == (other == seed) }
+  })
+}
+
+test "whether a book can be saved is decided as it opens" with scenarios {
+  on_machine(() => {
+    write_file("state/rain/seed-2", "")
+    main_host().run_function(() => io.make_folders("state/rain/seed-3"))
+    game = start()
+    _ = press(game, "\r>")
+    expect line(game, 1) == "Seed 2" and status(game) == damage_message
+    expect press(game, ">").contains("Page 1:")
+    expect line(game, 1) == "Seed 3   Not saved: the save can't be read"
+    _ = press(game, ">")
+    expect line(game, 1) == "Seed 4"
+    finish(game, "nq")
+
+    again = start()
+    expect line(again, 1) == "Seed 4" and shows(again, "Page 2:")
+  })
+}
+
+test "the folder is tried again for each book, and one that can't be used frees the last book"
+    with scenarios {
+  on_machine(() => {
+    write_file("state", "a file")
+    game = start()
+    _ = press(game, "\r")
+    expect line(game, 1) == "Seed 1   Not saved: the folder for saves can't be used"
+    remove_file("state")
+    _ = press(game, ">1")
+    expect line(game, 1) == "Seed 2" and save_of(2) is not none and is_refused(2)
+
+    main_host().edit_disk(disk => disk.denied = ["state/rain/.lock-3"])
+    _ = press(game, ">n")
+    expect line(game, 1) == "Seed 3   Not saved: the folder for saves can't be used"
+    expect save_of(3) is none and not is_refused(2)
+  })
+}
+
+test "--no-save lasts from book to book" with scenarios {
+  on_machine(() => {
+    _ = press(start("--seed 2"), "\r1")
+    before = all_files()
+    lent = start("--no-save")
+    _ = press(lent, "\r>")
+    expect line(lent, 1) == "Seed 2   Not saved: saving is turned off"
+    expect selected(lent) == ["small"] and not has_star(lent)
+    finish(lent, "q")
+    expect all_files() == before
+  })
+}
+
+const book_question =
+  "Change books and lose your progress? Press y to go, or any other key to stay."
+
+test "changing books tries a failed save again, and asks if there's still something to lose"
+    with scenarios {
+  on_machine(() => {
+    game = start()
+    _ = press(game, "\r")
+    set_disk_fault(:full)
+    _ = press(game, "{right}1")
+    before = all_files()
+    _ = press(game, ">")
+    expect status(game) == book_question and has_word(game, "thimble")
+    expect all_files() == before and is_refused(1)
+
+    set_disk_fault(:ok)
+    (keys, word) = each(("y", "kite"), ("x>", "thimble"))
+    _ = press(game, keys)
+    expect is_at(game, 2, 1, "small")
+    _ = press(game, "<")
+    expect line(game, 1) == "Seed 1" and has_word(game, word)
+  })
+}

@@ -1,7 +1,7 @@
 // What the screen shows, and what each key does.
 import extra/term_ui as ui
 import extra/tui { Frame, Key, Style }
-import ./app { App, Notice }
+import ./app { App, Exit, Notice }
 import ./book
 import ./cursor { Direction }
 import ./game { Game, Refusal }
@@ -17,7 +17,10 @@ const body_row = 2
 const side_column = scene.columns + 3
 const beat_time = 125ms
 
-const quit_question = "Quit and lose your progress? Press y to quit, or any other key to stay."
+table question_for(exit: Exit) -> Str {
+  :quit    => "Quit and lose your progress? Press y to quit, or any other key to stay."
+  :book(_) => "Change books and lose your progress? Press y to go, or any other key to stay."
+}
 
 const arrows: List<(Key, Direction)> = [
   (:left, :left),
@@ -27,40 +30,65 @@ const arrows: List<(Key, Direction)> = [
 ]
 
 // This runs again after every key or timer, so it changes the state only inside a handler.
-// `write` saves the book.
-pub fn show(edit app: App, write: fn(Save) fails Trouble) {
-  if app.is_asking {
-    handle_answer(edit app)
+// `write` saves the book. Returns the seed of the book to open next, if the player is leaving this
+// one.
+pub fn show(edit app: App, write: fn(Save) fails Trouble) -> u64? {
+  var next_book: u64? = none
+  if app.question is some(exit) {
+    if is_confirmed(edit app) {
+      match exit {
+        :quit => ui.quit()
+        :book(seed) => next_book = seed
+      }
+    }
   } else if ui.is_pressed(:char('q')) {
     app.save(write)
-    if app.try_to_quit() { ui.quit() }
+    if app.try_to_leave(:quit) { ui.quit() }
   }
 
   // The game's keys don't work in a small window, since the player couldn't see what they did.
   ui.with_size((width, height) => {
     if width >= columns and height >= rows {
+      if not app.shows_help and chosen_book(app) is some(seed) {
+        app.save(write)
+        if app.try_to_leave(:book(seed)) { next_book = seed }
+      }
+
       play(edit app, write)
-    } else if app.is_asking {
-      ui.text(quit_question, style: palette.bad)
+    } else if app.question is some(exit) {
+      ui.text(question_for(exit), style: palette.bad)
     } else {
       ui.label("The window is too small.")
       ui.label("It needs {columns} by {rows}.")
     }
   })
+
+  next_book
 }
 
-// The question takes each key before the game can.
-fn handle_answer(edit app: App) {
+// The question takes each key before the game can, and any answer takes it away.
+fn is_confirmed(edit app: App) -> Bool {
+  var is_yes = false
   ui.intercept_keys(event => {
     match event {
       :key(:char('c' | 'z'), :ctrl) => return false  // term_ui ends or suspends the program.
-      :key(:char('y' | 'Y'), :plain) => ui.quit()
-      :key(_, _) => app.stay()
+      :key(:char('y' | 'Y'), :plain) => is_yes = true
+      :key(_, _) => {}
       else => return false
     }
 
+    app.drop_question()
     true
   })
+
+  is_yes
+}
+
+// The seeds go round, so 0 comes after the largest.
+fn chosen_book(app: App) -> u64? {
+  if ui.is_pressed(:char('>')) { return app.seed +% 1 }
+  if ui.is_pressed(:char('<')) { return app.seed -% 1 }
+  none
 }
 
 fn play(edit app: App, write: fn(Save) fails Trouble) {
@@ -112,8 +140,8 @@ fn draw(app: App, beat: Int) -> Frame {
   var frame = Frame.new((columns, rows))
   if app.shows_help {
     help.draw(edit frame, beat)
-    if app.is_asking {
-      frame.put(0, rows - 1, quit_question, palette.bad)
+    if app.question is some(exit) {
+      frame.put(0, rows - 1, question_for(exit), palette.bad)
     } else {
       frame.put(0, rows - 1, "Press Enter to play, or q to quit.", palette.good)
     }
@@ -222,8 +250,8 @@ fn describe(notice: Notice, game: Game, selected: Size) -> Text {
 
 fn draw_status(edit frame: Frame, app: App) {
   row = body_row + scene.rows
-  if app.is_asking {
-    frame.put(0, row, quit_question, palette.bad)
+  if app.question is some(exit) {
+    frame.put(0, row, question_for(exit), palette.bad)
   } else if app.game.is_won() {
     next = if app.is_finished() {
       "That's the whole book. The End."

@@ -13,7 +13,7 @@ const ctrl_c: u8 = 3
 // This is for a game whose saving is off, as it is unless a test turns it on.
 fn render(edit session: ui.Session, edit app: App) -> Frame {
   session.render((edit provider) => with ui.View = edit provider {
-    show(edit app, _ => panic("it tried to save"))
+    _ = show(edit app, _ => panic("it tried to save"))
   })
 }
 
@@ -426,7 +426,7 @@ test "no single key but Ctrl-C ends a game that has something to lose" {
 
   for byte in u8(0)..128 {
     var tried_app = copy app, tried_session = copy session
-    _ = press(edit tried_session, edit tried_app, "{Char(byte)}")
+    expect books_asked_for(edit tried_session, edit tried_app, "{Char(byte)}").is_empty()
     expect tried_session.has_quit() == (byte == ctrl_c)
   }
 }
@@ -608,7 +608,7 @@ test "each change is saved before it shows, or else the page says so and q tries
     before = kept(app)
     var offered = List<Save>()
     frame = session.render((edit provider) => with ui.View = edit provider {
-      show(edit app, saved => {
+      _ = show(edit app, saved => {
         offered.push(saved)
         if is_full { fail Trouble.disk_full }
       })
@@ -736,4 +736,46 @@ test "a page is locked whenever it wins, after turning back to it or undoing a r
   expect selected_word(restarted) == "wept" and restarted.text().ends_with(usual_foot)
   _ = press(edit session, edit app, "u")
   check_first_page_is_locked(edit session, edit app)
+}
+
+// Returns the seeds of the books that these keys ask for.
+fn books_asked_for(edit session: ui.Session, edit app: App, keys: Str) -> List<u64> {
+  var seeds = List<u64>()
+  session.send_keys(keys)
+  _ = session.render((edit provider) => with ui.View = edit provider {
+    if show(edit app, _ => {}) is some(seed) { seeds.push(seed) }
+  })
+
+  seeds
+}
+
+test "> and < ask for a book from a page, won or not, and do nothing on the rules" {
+  var app = sample_book(:up_to_date), session = ui.Session.new((78, 22))
+  (key, seed) = each((">", u64(2)), ("<", u64(0)))
+  before = copy app
+  expect books_asked_for(edit session, edit app, key).is_empty() and app == before
+  expect books_asked_for(edit session, edit app, "\r{each("", "1")}{key}") == [seed]
+}
+
+test "> and < do nothing in a window that's too small" {
+  var app = playing_sample_book(), session = ui.Session.new(each((77, 22), (78, 21)))
+  before = copy app
+  expect books_asked_for(edit session, edit app, "><").is_empty() and app == before
+}
+
+test "with something to lose, > and < ask first, and only y goes on" {
+  var app = playing_sample_book(), session = ui.Session.new((78, 22))
+  screen = press(edit session, edit app, each("1", "1u", "{right}2h", "{right}2n")).runs()
+  before = copy app
+  (key, seed) = each((">", u64(2)), ("<", u64(0)))
+  for answer in [">", "<", "q", "n", "u", "\r", "\x1b"] {
+    expect books_asked_for(edit session, edit app, key).is_empty()
+    expect status(render(edit session, edit app))
+      .starts_with("Change books and lose your progress?")
+    expect books_asked_for(edit session, edit app, answer).is_empty()
+    expect render(edit session, edit app).runs() == screen and app == before
+  }
+
+  expect books_asked_for(edit session, edit app, "{key}{each("y", "Y")}") == [seed]
+  expect not session.has_quit()
 }
