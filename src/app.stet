@@ -18,6 +18,8 @@ pub type App {
   pub readonly selected: Size,
   // What to tell the player, until she does something else.
   pub readonly notice: Notice? = none,
+  // A book that she asked for and another window has open, until her next key.
+  pub busy_seed: u64? = none,
   pub shows_help: Bool = true,
   // How the player chose to leave, while she's being asked if she really means it.
   pub readonly question: Exit? = none,

@@ -39,22 +39,30 @@ pub fn Sitting.open(take reservation: Reservation) -> Sitting {
   Sitting { app: held.open_book(), saves, file: held }
 }
 
-pub fn Sitting.show(edit self) {
-  @release_other_books()
-  next_book = view.show(edit @app, saved => {
-    edit file = @file else panic("saving is off in a game with no file")
-    file.write(saved)
-  })
-
-  if next_book is some(seed) { @change_book(seed) }
-}
-
 // The screen is frozen while it waits for another window to let go of a book, so it doesn't wait
 // for long.
 const time_to_let_go = 100ms
 
+pub fn Sitting.show(edit self) {
+  @release_other_books()
+  next_book = view.show(
+    edit @app,
+    saved => {
+      edit file = @file else panic("saving is off in a game with no file")
+      file.write(saved)
+    },
+    seed => @saves is :kept_in(folder) and storage.is_busy(folder, seed, time_to_let_go),
+  )
+
+  if next_book is some(seed) { @change_book(seed) }
+}
+
 fn Sitting.change_book(edit self, seed: u64) {
-  reservation = reserve(@saves, seed, time_to_let_go) else return
+  reservation = reserve(@saves, seed, time_to_let_go) else {
+    @app.busy_seed = seed
+    return
+  }
+
   self = Sitting.open(reservation)
   @app.shows_help = false
 }

@@ -56,6 +56,17 @@ pub type SaveFile {
 // The lock has a file of its own, since each write puts a new file in the save's place.
 fn lock_path(folder: Path, seed: u64) -> Path { "{folder}/.lock-{seed}" }
 
+// Returns true if another window still has the book open after `wait`. This makes no file, and
+// keeps no lock.
+pub fn is_busy(folder: Path, seed: u64, wait: Duration) -> Bool {
+  {
+    if io.exists(lock_path(folder, seed)) { _lock = io.lock(lock_path(folder, seed), wait) }
+    false
+  } catch e {
+    e.reason is :busy
+  }
+}
+
 // Makes the folder if it's missing, and adds the book's lock to Locks. Fails with :busy if the book
 // is still open in another window after `wait`.
 pub fn SaveFile.lock(folder: Path, seed: u64, wait: Duration) -> SaveFile {

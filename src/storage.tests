@@ -647,3 +647,65 @@ test "changing books tries a failed save again, and asks if there's still someth
     expect line(game, 1) == "Seed 1" and has_word(game, word)
   })
 }
+
+const second_is_busy = "Seed 2 is already open in another window."
+
+// This leaves time for the game to wait for the other window.
+fn ask_for_busy_book(game: HostProcess, keys: Str) {
+  game.type_text(keys)
+  wait(200ms)
+}
+
+test "a book that's open in another window is refused, and the one that's left is free"
+    with scenarios {
+  on_machine(() => {
+    first = start()
+    _ = press(first, "\r ")
+    second = start("--seed 2")
+    _ = press(second, "\r")
+    ask_for_busy_book(first, ">")
+    expect line(first, 1) == "Seed 1" and is_won_with(first, "slept")
+    expect status(first) == second_is_busy
+    _ = press(first, "\x1b[D")
+    expect status(first) == "Every flower is watered, and the ink is dry! Press Enter to go on."
+    expect is_refused(1)
+
+    finish(second, "1q")
+    _ = press(first, ">")
+    expect line(first, 1) == "Seed 2" and is_won_with(first, "speckled")
+    expect is_won_with(start("--seed 1"), "slept") and is_refused(2)
+  })
+}
+
+test "a refusal keeps the selection and the saving, and comes again at each try" with scenarios {
+  on_machine(() => {
+    _ = start("--seed 2")
+    game = start("--seed 1")
+    _ = press(game, "\r{right}")
+    for _ in 0..2 {
+      ask_for_busy_book(game, ">")
+      wait(2s)
+      expect is_at(game, 1, 1, "kite") and status(game) == second_is_busy
+    }
+
+    finish(game, "1q")
+    expect has_word(start(), "thimble") and save_of(2) is none
+  })
+}
+
+test "a busy book isn't asked about, and one that's taken during the question loses nothing"
+    with scenarios {
+  on_machine(() => {
+    main_host().run_function(() => io.make_folders("state/rain/seed-1"))
+    game = start()
+    _ = press(game, "\r{right}1")
+    is_asked = each(false, true)
+    if is_asked { expect press(game, ">").contains(book_question) }
+    expect shows_rules(start("--seed 2"))
+
+    ask_for_busy_book(game, if is_asked { "y" } else { ">" })
+    expect status(game) == second_is_busy and selected(game) == ["thimble"]
+    _ = press(game, "u")
+    expect selected(game) == ["kite"] and line(game, 1).starts_with("Seed 1   Not saved")
+  })
+}

@@ -30,9 +30,9 @@ const arrows: List<(Key, Direction)> = [
 ]
 
 // This runs again after every key or timer, so it changes the state only inside a handler.
-// `write` saves the book. Returns the seed of the book to open next, if the player is leaving this
-// one.
-pub fn show(edit app: App, write: fn(Save) fails Trouble) -> u64? {
+// `write` saves the book, and `is_busy` says whether another window has a seed's book open. Returns
+// the seed of the book to open next, if the player is leaving this one.
+pub fn show(edit app: App, write: fn(Save) fails Trouble, is_busy: fn(u64) -> Bool) -> u64? {
   var next_book: u64? = none
   if app.question is some(exit) {
     if is_confirmed(edit app) {
@@ -49,9 +49,16 @@ pub fn show(edit app: App, write: fn(Save) fails Trouble) -> u64? {
   // The game's keys don't work in a small window, since the player couldn't see what they did.
   ui.with_size((width, height) => {
     if width >= columns and height >= rows {
+      if app.busy_seed is not none { forget_busy_seed_at_a_key(edit app) }
       if not app.shows_help and chosen_book(app) is some(seed) {
         app.save(write)
-        if app.try_to_leave(:book(seed)) { next_book = seed }
+
+        // There's no use in asking her about a book that she can't have.
+        if app.has_something_to_lose() and is_busy(seed) {
+          app.busy_seed = seed
+        } else if app.try_to_leave(:book(seed)) {
+          next_book = seed
+        }
       }
 
       play(edit app, write)
@@ -82,6 +89,14 @@ fn is_confirmed(edit app: App) -> Bool {
   })
 
   is_yes
+}
+
+// The key goes on to do what it usually does.
+fn forget_busy_seed_at_a_key(edit app: App) {
+  ui.intercept_keys(event => {
+    if event is :key(_, _) { app.busy_seed = none }
+    false
+  })
 }
 
 // The seeds go round, so 0 comes after the largest.
@@ -252,6 +267,8 @@ fn draw_status(edit frame: Frame, app: App) {
   row = body_row + scene.rows
   if app.question is some(exit) {
     frame.put(0, row, question_for(exit), palette.bad)
+  } else if app.busy_seed is some(seed) {
+    frame.put(0, row, "Seed {seed} is already open in another window.", palette.bad)
   } else if app.game.is_won() {
     next = if app.is_finished() {
       "That's the whole book. The End."

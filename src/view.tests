@@ -13,7 +13,7 @@ const ctrl_c: u8 = 3
 // This is for a game whose saving is off, as it is unless a test turns it on.
 fn render(edit session: ui.Session, edit app: App) -> Frame {
   session.render((edit provider) => with ui.View = edit provider {
-    _ = show(edit app, _ => panic("it tried to save"))
+    _ = show(edit app, _ => panic("it tried to save"), _ => false)
   })
 }
 
@@ -608,10 +608,14 @@ test "each change is saved before it shows, or else the page says so and q tries
     before = kept(app)
     var offered = List<Save>()
     frame = session.render((edit provider) => with ui.View = edit provider {
-      _ = show(edit app, saved => {
-        offered.push(saved)
-        if is_full { fail Trouble.disk_full }
-      })
+      _ = show(
+        edit app,
+        saved => {
+          offered.push(saved)
+          if is_full { fail Trouble.disk_full }
+        },
+        _ => false,
+      )
     })
 
     if kept(app) != before or (turn is :quit and is_behind) {
@@ -743,7 +747,7 @@ fn books_asked_for(edit session: ui.Session, edit app: App, keys: Str) -> List<u
   var seeds = List<u64>()
   session.send_keys(keys)
   _ = session.render((edit provider) => with ui.View = edit provider {
-    if show(edit app, _ => {}) is some(seed) { seeds.push(seed) }
+    if show(edit app, _ => {}, _ => false) is some(seed) { seeds.push(seed) }
   })
 
   seeds
@@ -778,4 +782,32 @@ test "with something to lose, > and < ask first, and only y goes on" {
 
   expect books_asked_for(edit session, edit app, "{key}{each("y", "Y")}") == [seed]
   expect not session.has_quit()
+}
+
+test "the message about a busy book replaces only the status line, and any key takes it away" {
+  var app = playing_sample_book(), session = ui.Session.new((78, 22))
+  var lines =
+    press(edit session, edit app, each("", "1", "{right}2h")).text().lines().map(line => "{line}")
+  var told = copy app, told_session = copy session
+  told.busy_seed = u64.max_value()
+  lines[18] = "Seed 18446744073709551615 is already open in another window."
+  expect press(edit told_session, edit told, "\x1b[200~x\x1b[201~").text() == lines.join("\n")
+
+  for event in session.active_events() + [:key(:char('x'), :plain), :key(:function(1), :plain)] {
+    var usual = copy app, usual_session = copy session
+    usual_session.send_event(event)
+    var tried = copy told, tried_session = copy told_session
+    tried_session.send_event(event)
+    expect render(edit tried_session, edit tried).runs()
+      == render(edit usual_session, edit usual).runs()
+    expect tried == usual
+  }
+}
+
+test "the message about a busy book outlasts keys in a window that's too small" {
+  var app = playing_sample_book(), session = ui.Session.new((40, 10))
+  app.busy_seed = 2
+  _ = press(edit session, edit app, "><x")
+  session.resize((78, 22))
+  expect status(render(edit session, edit app)) == "Seed 2 is already open in another window."
 }
