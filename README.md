@@ -42,8 +42,9 @@ you've won is locked until you undo or restart it.
 | h | point to a word to change, and the second time, say what to put there |
 | Enter | go on after a win |
 | n, p | turn to the next or the previous page |
+| >, < | open the book whose seed is one higher, or one lower. If the game is "Not saved" and you have a star or anything to undo, it asks first, and y confirms |
 | ? | show the rules |
-| q | quit. If the game is "Not saved" and you have a star or anything to undo, it asks first, and y confirms |
+| q | quit, which asks first in the same way |
 
 ## Saves
 The game saves each change before it shows it, and reopens where you left it. Each seed is a book
@@ -55,12 +56,14 @@ A save is the file `seed-N`, as in `seed-7`, in `$XDG_STATE_HOME/rain`, or else 
 over.** The folder also has `last`, which names the book that was saved last, and an empty `.lock-N`
 for each book that's been opened. The tests use folders of their own, and never touch yours.
 
-- Different books can be open at once, but each in only one window.
+- Different books can be open at once, but each in only one window. `>` and `<` free the book that
+  you leave, and keep you where you are if the other is open elsewhere.
 - A damaged save is kept as `seed-7.damaged-1`, or the next number that's free, and its book starts
   afresh.
 - If the game can't save, you can still play, and "Not saved" follows the seed, with the reason.
-  After a write fails, it tries again at every change and at q. If it couldn't use the folder, read
-  the save or set a damaged one aside at the start, it saves nothing in that run.
+  After a write fails, it tries again at every change and at q, `>` and `<`. If it couldn't use the
+  folder, read the save or set a damaged one aside as the book opened, it saves nothing until you
+  open a book again.
 
 ## How sure it is
 **Proved,** for calls that return

@@ -511,7 +511,11 @@ test "> and < open the next book and the one before, but not from the rules" wit
     expect shows_rules(game)
     _ = press(game, "\r")
     expect is_at(game, 1, 1, "wept")
-    for key in [" ", "\r", ">"] { _ = press(game, key) }
+    expect line(game, 21)
+      == "u undo   r restart   h hint   n/p turn the page   </> book   ? rules   q quit"
+    _ = press(game, " ")
+    expect line(game, 21) == "u undo   r restart   n/p turn the page   </> book   ? rules   q quit"
+    _ = press(game, "\r>")
     expect is_at(game, 2, 1, "small") and not has_star(game)
     _ = press(game, "<")
     expect is_at(game, 1, 2, "mole") and has_star(game)

@@ -178,12 +178,12 @@ fn foot(is_won: Bool) -> [Str; 2] {
   if is_won {
     [
       "This page is won. Press u or r to change its words again.",
-      "u undo   r restart   n/p turn the page   ? rules   q quit",
+      "u undo   r restart   n/p turn the page   </> book   ? rules   q quit",
     ]
   } else {
     [
       "arrows choose a word   1-9 swap it   space try the next   0 put it back",
-      "u undo   r restart   h hint   n/p turn the page   ? rules   q quit",
+      "u undo   r restart   h hint   n/p turn the page   </> book   ? rules   q quit",
     ]
   }
 }

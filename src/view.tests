@@ -57,7 +57,7 @@ test "the whole screen, with a changed word selected" {
     " Flowers watered: 1 of 1. Rain is getting in the ink!",
     "",
     " arrows choose a word   1-9 swap it   space try the next   0 put it back",
-    " u undo   r restart   h hint   n/p turn the page   ? rules   q quit",
+    " u undo   r restart   h hint   n/p turn the page   </> book   ? rules   q quit",
   ]
 }
 
@@ -538,12 +538,12 @@ test "a won page doesn't light words that can't be swapped in" {
 
 const usual_foot = """
   arrows choose a word   1-9 swap it   space try the next   0 put it back
-  u undo   r restart   h hint   n/p turn the page   ? rules   q quit
+  u undo   r restart   h hint   n/p turn the page   </> book   ? rules   q quit
   """
 
 const won_foot = """
   This page is won. Press u or r to change its words again.
-  u undo   r restart   n/p turn the page   ? rules   q quit
+  u undo   r restart   n/p turn the page   </> book   ? rules   q quit
   """
 
 // In a window of 78 by 22, a page offers edits exactly while it isn't won.
