@@ -9,6 +9,7 @@ import extra/tui
 import ./cells
 import ./main
 import ./save { SavedPage }
+import ./scene as picture
 
 const right = "\x1b[C"
 const question = "Quit and lose your progress?"
@@ -654,8 +655,8 @@ test "changing books tries a failed save again, and asks if there's still someth
 
 const second_is_busy = "Seed 2 is already open in another window."
 
-// This leaves time for the game to wait for the other window.
-fn ask_for_busy_book(game: HostProcess, keys: Str) {
+// This leaves time for the game to wait for another window.
+fn ask_for_book(game: HostProcess, keys: Str) {
   game.type_text(keys)
   wait(200ms)
 }
@@ -667,7 +668,7 @@ test "a book that's open in another window is refused, and the one that's left i
     _ = press(first, "\r ")
     second = start("--seed 2")
     _ = press(second, "\r")
-    ask_for_busy_book(first, ">")
+    ask_for_book(first, ">")
     expect line(first, 1) == "Seed 1" and is_won_with(first, "slept")
     expect status(first) == second_is_busy
     _ = press(first, "\x1b[D")
@@ -687,7 +688,7 @@ test "a refusal keeps the selection and the saving, and comes again at each try"
     game = start("--seed 1")
     _ = press(game, "\r{right}")
     for _ in 0..2 {
-      ask_for_busy_book(game, ">")
+      ask_for_book(game, ">")
       wait(2s)
       expect is_at(game, 1, 1, "kite") and status(game) == second_is_busy
     }
@@ -707,9 +708,112 @@ test "a busy book isn't asked about, and one that's taken during the question lo
     if is_asked { expect press(game, ">").contains(book_question) }
     expect shows_rules(start("--seed 2"))
 
-    ask_for_busy_book(game, if is_asked { "y" } else { ">" })
+    ask_for_book(game, if is_asked { "y" } else { ">" })
     expect status(game) == second_is_busy and selected(game) == ["thimble"]
     _ = press(game, "u")
     expect selected(game) == ["kite"] and line(game, 1).starts_with("Seed 1   Not saved")
+  })
+}
+
+type Deed = higher | lower | swap | undo | turn
+type Deeds = List<(Bool, Deed)> where it.size <= 16
+
+fn underlined(drawn: tui.Frame) -> List<Text> { cells.styled(drawn, style => style.underline) }
+
+// In the model, each book is only ever played by itself, and has no file.
+test "two windows that go from book to book never share one, or mix two up" (deeds: Deeds)
+    with scenarios {
+  set_time_limit(120s)
+  on_machine(() => {
+    games = [start("--seed 0"), start("--seed 2")]
+    for game in games { _ = press(game, "\r") }
+    var seeds = [u64(0), u64(2)], books = Map<u64, App>(), saved = Set<u64>()
+    for (is_second, deed) in deeds {
+      (at, other) = if is_second { (1, 0) } else { (0, 1) }
+      seed = seeds[at]
+      edit book = books.get_or_insert_by(seed, () => App.new(seed, :up_to_date))
+      match deed {
+        :higher | :lower => {
+          (key, wanted) = if deed is :higher { (">", seed +% 1) } else { ("<", seed -% 1) }
+          ask_for_book(games[at], key)
+          expect shows(games[at], "is already open") == (wanted == seeds[other])
+          if wanted != seeds[other] { seeds[at] = wanted }
+        }
+        :swap => {
+          _ = press(games[at], " ")
+          book.reword(:cycle)
+        }
+        :undo => {
+          _ = press(games[at], "u")
+          book.undo()
+        }
+        :turn => {
+          _ = press(games[at], if book.page == 0 { "n" } else { "p" })
+          book.turn(1 - 2 * book.page)
+        }
+      }
+
+      if book.saving is :due { saved.add(seed) }
+      now = seeds[at]
+      shown = books.get_or_insert_by(now, () => App.new(now, :up_to_date))
+      expect line(games[at], 1) == "Seed {now}" and shows(games[at], "Page {shown.page + 1}:")
+      expect underlined(frame(games[at])) == underlined(picture.draw(shown.game, shown.selected, 0))
+      expect line(games[at], 0).count("*") == shown.solved.size
+    }
+
+    for seed, book in books {
+      expect (save_of(seed) is not none) == saved.has(seed)
+      kept = save.decode(save_of(seed) else continue) else panic("it's damaged")
+      expect kept.seed == seed and kept.pages[book.page].moves == book.game.moves
+    }
+  })
+}
+
+test "of two windows that go for one book together, just one gets it" with scenarios {
+  on_machine(() => {
+    (lower, higher) = (start("--seed 1"), start("--seed 3"))
+    sim.set_max_delay(20ms)
+    simulate(only: [], () => {
+      lower.type_text("\r>")
+      higher.type_text("\r<")
+      wait(2s)
+    })
+
+    (loser, seed, freed) = if line(lower, 1) == "Seed 2" { (higher, 3, 1) } else { (lower, 1, 3) }
+    expect [lower, higher].count(game => line(game, 1) == "Seed 2") == 1
+    expect line(loser, 1) == "Seed {seed}" and status(loser) == second_is_busy
+    expect is_refused(2) and is_refused(u64(seed)) and not is_refused(u64(freed))
+  })
+}
+
+test "whatever fails as books change, a game that's saved holds its own book and no other"
+    with scenarios {
+  set_time_limit(120s)
+  on_machine(() => {
+    finish(start("--seed 2"), "\r1uq")
+    game = start("--seed 1")
+    _ = press(game, "\r{right}1")
+    first = save_of(1)
+
+    // Both books are held during the change, so it has to be over before the locks are checked.
+    sim.set_max_delay(20ms)
+    simulate(() => {
+      game.type_text(">")
+      wait(1s)
+      if line(game, 1).starts_with("Seed 2") { _ = press(game, "1") }
+      wait(1s)
+    })
+
+    wait(1s)  // A game that was paused may only now get to its keys.
+    if game.exit_code() is none and not shows(game, "Not saved") {
+      is_second = line(game, 1) == "Seed 2"
+      expect is_refused(2) == is_second and is_refused(1) == not is_second
+      expect has_word(game, "thimble") == not is_second and has_star(game) == is_second
+    }
+
+    game.signal(:kill)
+    expect save_of(1) == first
+    reopened = start("--seed 2")
+    expect line(reopened, 1) == "Seed 2" and has_star(reopened)
   })
 }

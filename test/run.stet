@@ -86,7 +86,23 @@ fn undo_a_long_history() {
   if saved.pages[0].moves.size != 9900 { panic("it didn't save each undo") }
 }
 
+// The second window opens seed 1, which is still the last that was saved.
+fn change_books_in_two_windows() {
+  var first = Window.open()
+  first.press("", "Seed 1")
+  first.press(">", "Seed 2")
+
+  var second = Window.open()
+  second.press("", "Seed 1")
+  second.press(">", "Seed 2 is already open in another window.")
+  first.press(">".repeat(300), "Seed 302")
+  second.press(">1", "This page is won.")
+  first.quit()
+  second.quit()
+}
+
 fn main() {
   play_and_come_back()
   undo_a_long_history()
+  change_books_in_two_windows()
 }
