@@ -86,11 +86,7 @@ pub fn App.after_damage(seed: u64) -> App {
 // the rules forbid.
 pub fn App.resume(saved: Save, seed: u64) -> App? {
   claim if result is some(app) { app.seed == seed and app.is_held_by(saved) }
-  claim if result is some(app) {
-    every page: Size {
-      if app.game_on(page) is some(opened) { opened.level == book.level(page, seed) }
-    }
-  }
+  claim if result is some(app) { app.has_puzzles_of(seed) }
 
   if saved.seed != seed or saved.pages.size != book.recipes.size { return none }
 
@@ -176,6 +172,18 @@ pub fn App.is_finished(self) -> Bool { @solved.size == book.recipes.size }
 // Returns a page's game, or none if it has never been opened.
 spec fn App.game_on(self, page: Size) -> Game? {
   if page == @page { @game } else { @shelved.get(page) }
+}
+
+// Whether each page that has been opened is this seed's.
+pub spec fn App.has_puzzles_of(self, seed: u64) -> Bool {
+  every page: Size {
+    if @game_on(page) is some(opened) { opened.level == book.level(page, seed) }
+  }
+}
+
+// Whether the two differ in nothing but the message about a busy book.
+pub spec fn App.is_same_game(self, other: App) -> Bool {
+  identical(self, App { ..other, busy_seed: @busy_seed })
 }
 
 // Returns a page's moves. It takes an App's fields, so that the App's own claims can use it.

@@ -1,4 +1,5 @@
 // The book that's open in this window, together with its save.
+import io
 import system { Path }
 import extra/term_ui as ui
 import ./app { App }
@@ -15,6 +16,7 @@ pub fn Saves.last_seed(self) -> u64? {
 
 // The right to open a book. It has a file unless the book can't be saved.
 pub type Reservation { saves: Saves, seed: u64, file: SaveFile? = none }
+  claim if @file is some(held) { held.seed == @seed and @saves is :kept_in(_) }
 
 // Returns none if the book is still open in another window after `wait`.
 pub fn reserve(saves: Saves, seed: u64, wait: Duration) -> Reservation? {
@@ -28,6 +30,9 @@ pub fn reserve(saves: Saves, seed: u64, wait: Duration) -> Reservation? {
 
 // A book, and the file that it's saved in unless saving is off.
 pub type Sitting { app: App, saves: Saves, file: SaveFile? = none }
+  // The file is always the open book's own, and a run with no saves never has one.
+  claim if @file is some(held) { held.seed == @app.seed and @saves is :kept_in(_) }
+  claim every method { identical(@saves, old @saves) }
 
 pub fn Sitting.open(take reservation: Reservation) -> Sitting {
   Reservation { saves, seed, file } = take reservation
@@ -44,6 +49,11 @@ pub fn Sitting.open(take reservation: Reservation) -> Sitting {
 const time_to_let_go = 100ms
 
 pub fn Sitting.show(edit self) {
+  // Changes go into the save of the book that's open, and no other.
+  claim before SaveFile.write(file, saved) {
+    saved.seed == file.seed and file.seed == old @app.seed
+  }
+
   @release_other_books()
   next_book = view.show(
     edit @app,
@@ -58,6 +68,13 @@ pub fn Sitting.show(edit self) {
 }
 
 fn Sitting.change_book(edit self, seed: u64) {
+  // She gets that book and its puzzles, or else she's told that it's busy and loses nothing.
+  claim (@app.seed == seed and @app.has_puzzles_of(seed) and not @app.shows_help)
+    or (@app.busy_seed == seed and @app.is_same_game(old @app))
+
+  // Opening a book is only looking.
+  claim io.save never called
+
   reservation = reserve(@saves, seed, time_to_let_go) else {
     @app.busy_seed = seed
     return

@@ -48,10 +48,11 @@ fn HeldLocks.keep_only(edit self, seed: u64) { @by_seed.retain((held, _) => held
 // One book's save.
 pub type SaveFile {
   folder: Path,
-  seed: u64,
+  pub readonly seed: u64,
   // What the file may hold, if only this game has written it since it was read.
   known: List<List<u8>> = [],
 }
+  claim every method { @seed == old @seed }
 
 // The lock has a file of its own, since each write puts a new file in the save's place.
 fn lock_path(folder: Path, seed: u64) -> Path { "{folder}/.lock-{seed}" }
@@ -70,6 +71,8 @@ pub fn is_busy(folder: Path, seed: u64, wait: Duration) -> Bool {
 // Makes the folder if it's missing, and adds the book's lock to Locks. Fails with :busy if the book
 // is still open in another window after `wait`.
 pub fn SaveFile.lock(folder: Path, seed: u64, wait: Duration) -> SaveFile {
+  claim if succeeds { result.seed == seed and io.lock returned _ }
+
   io.make_folders(folder)
   Locks.add(seed, io.lock(lock_path(folder, seed), wait))
   SaveFile { folder, seed }
@@ -84,6 +87,8 @@ fn SaveFile.read(self) -> List<u8>? {
 // Returns the book as it was left, or else afresh. Saving is off if it could replace a file that
 // hasn't been read.
 pub fn SaveFile.open_book(edit self) -> App {
+  claim result.seed == @seed and result.has_puzzles_of(@seed)
+
   found = @read() catch _ { return App.new(@seed, :off(:unreadable)) }
   contents = found else return App.new(@seed, :up_to_date)
   if save.decode(contents) is some(saved) and App.resume(saved, @seed) is some(resumed) {

@@ -33,6 +33,8 @@ const arrows: List<(Key, Direction)> = [
 // `write` saves the book, and `is_busy` says whether another window has a seed's book open. Returns
 // the seed of the book to open next, if the player is leaving this one.
 pub fn show(edit app: App, write: fn(Save) fails Trouble, is_busy: fn(u64) -> Bool) -> u64? {
+  claim app.seed == old app.seed
+
   var next_book: u64? = none
   if app.question is some(exit) {
     if is_confirmed(edit app) {
