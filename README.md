@@ -26,7 +26,8 @@ It needs a UTF-8 terminal of at least 78 by 22.
     tmp/rain --seed 7    # another book: the same stories with other words, and so other puzzles
     tmp/rain --no-save   # for a friend: it starts afresh, and doesn't read or write your saves
 
-A book has twelve pages, from one flower and one change to three and four.
+A book has twelve pages, from one flower and one change to three and four. For new puzzles, press
+`>` to take down the next book.
 
 A drop falls into the space directly below it, or else the one to its left, or else the one to its
 right. If there's none, it soaks in. Each page says how many words you may change. A page that
@@ -93,10 +94,16 @@ for each book that's been opened. The tests use folders of their own, and never 
 - A page that's won ignores swaps, put-backs and hints, and the arrows don't move its selection. Any
   swap that wins earns the page its star, no page gets one in play without a win, and no star is
   taken away (src/app.stet). That it looks locked is only tested.
-- The rules let you quit without a question exactly when the book counts as saved, or you have no
-  star and no page has anything to undo, and then no page has a changed word. Asking and staying
-  change nothing but the question (src/app.stet, src/game.stet). That q goes by these rules, that only
-  y or Y then quits, and that no other key but Ctrl-C ends the game, is only tested.
+- The rules let you quit or change books without a question exactly when the book counts as saved, or
+  you have no star and no page has anything to undo, and then no page has a changed word. Asking and
+  staying change nothing but the question (src/app.stet, src/game.stet). That q, `>` and `<` go by
+  these rules, that only y or Y then goes ahead, and that no other key but Ctrl-C ends the game, is
+  only tested.
+- Changing books gives you the seed that was asked for, with that seed's puzzles and without the
+  rules. Or else it notes that the book is busy, and leaves your game as it was. It saves nothing as it
+  opens the book, and each later write is of the open seed's book, to that seed's save
+  (src/sitting.stet). Which seed a key asks for, whether it's really busy, and that the stars, words
+  and undo steps are the ones in its file, is only tested.
 - Unless saving is off, each change to the stars, the open page or a page's moves makes a save due,
   and no other move, edit, hint or turn does (src/app.stet). That it's written before the screen shows
   it, and counts as saved only if that worked, is only tested.
@@ -118,9 +125,10 @@ shorter way misses none (src/level.stet, src/builder.stet, src/solver.stet).
 - That a bank has no word twice and none that's in a blank of the opening, that a page meant to have
   a fork has one, and that the inkwell rules out a wording that would otherwise win.
 - All that touches a file: where saves go, which book opens, the lock, `--no-save`, noticing damage and
-  setting it aside, and that one book never changes another's save. The real main runs on a simulated
-  machine, with kills, power cuts and a failing disk (src/storage.tests). The built program is timed
-  with 10,000 steps to undo (test/run.stet).
+  setting it aside, and that one book never changes another's save. That includes keeping two windows
+  out of one book as they change books, and freeing the one that's left. The real main runs on a
+  simulated machine, with races, kills, power cuts and a failing disk (src/storage.tests). The built
+  program is timed with 10,000 steps to undo, and changes books in two windows (test/run.stet).
 - Which key does what, where the arrows go, and that no key changes a page that's out of sight. One
   test wins all twelve pages by keys.
 - The screen. On every page, tests read back the words, the highlight, each mark of the rain, the
