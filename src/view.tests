@@ -363,7 +363,10 @@ test "a key acts only on what the player can see" (steps: [(Width, Height, u8)])
   for (width, height, choice) in steps {
     session.resize((width, height))
     screen = render(edit session, edit app).text()
-    before = copy app
+    var before = copy app
+
+    // A question shows in any window, and a key takes it away.
+    if screen.contains("lose your progress?") { before.drop_question() }
 
     events = session.active_events().filter(event => event is not :key(:char('q'), _))
     session.send_event(events[Int(choice) % events.size])
@@ -810,4 +813,14 @@ test "the message about a busy book outlasts keys in a window that's too small" 
   _ = press(edit session, edit app, "><x")
   session.resize((78, 22))
   expect status(render(edit session, edit app)) == "Seed 2 is already open in another window."
+}
+
+test "the question about changing books can be answered in a window that's too small" {
+  var app = playing_sample_book(), session = ui.Session.new((78, 22))
+  _ = press(edit session, edit app, "1>")
+  session.resize((76, 20))
+  expect render(edit session, edit app).text().starts_with("Change books and lose your progress?")
+  answer = each("y", "u")
+  expect books_asked_for(edit session, edit app, answer).has(2) == (answer == "y")
+  expect render(edit session, edit app).text().contains("too small") and app.game.is_won()
 }
