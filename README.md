@@ -67,57 +67,55 @@ for each book that's been opened. The tests use folders of their own, and never 
   open a book again.
 
 ## How sure it is
-**Proved,** for calls that return
+**Proved.** The proofs are about the game's rules. They don't rule out a crash or a hang. They also
+stop short of the keys, the screen and the files, so those are only tested, for every rule below.
+
+The puzzle (src/water.stet, typeset.stet, garden.stet, builder.stet and book.stet)
 - A drop moves one line at a time, at most one column sideways, and only through a single space
   between two words. It goes straight down if it can and left at a fork, and stops only where it
-  has no way on (src/water.stet).
+  has no way on.
 - Wrapping never loses, splits or reorders a word, or adds a space. A line breaks only where the
-  next word wouldn't fit the page, and only a lone word can overrun one (src/typeset.stet,
-  src/game.stet).
-- Each word of the paragraph is its opening word or a bank word of the same kind. No bank word is in
-  two places, and the changes never exceed the stated number (src/puzzle.stet, src/game.stet).
-- The rules refuse a word that fits only if it would take one more change than is left. Placing it
-  changes no other word, except where it was moved from, and a refusal changes nothing. One undo
-  takes back exactly one swap, put-back or restart (src/game.stet). That your edits and undos reach
-  these rules, for the word that's selected, is only tested. So is Space's search for the next word.
-- The word that a hint selects differs from the hidden paragraph's, and mending it never takes
-  a change that you haven't got (src/game.stet, src/app.stet). What it then says is only tested.
-- A paragraph wins exactly when rain lands on every flower and none lands on the inkwell
-  (src/garden.stet).
-- With any seed, a page has one more cloud than flowers, and there's a free column between any two
-  clouds, and between any two of the pots and the inkwell (src/builder.stet, src/book.stet). That
-  they're all on the page, and drawn in those columns, is only tested.
-- A page that's opened for the first time is built from the game's seed, and turning the page loses
-  no page's words or undo history. Going on after a win leads to the next unsolved page, round the
-  end of the book (src/app.stet). That `--seed` sets that seed, and that the builder's random choices
-  depend on it, is only tested.
-- A page that's won ignores swaps, put-backs and hints, and the arrows don't move its selection. Any
-  swap that wins earns the page its star, no page gets one in play without a win, and no star is
-  taken away (src/app.stet). That it looks locked is only tested.
-- The rules let you quit or change books without a question exactly when the book counts as saved, or
-  you have no star and no page has anything to undo, and then no page has a changed word. Asking and
-  staying change nothing but the question (src/app.stet, src/game.stet). That q, `>` and `<` go by
-  these rules, that only y or Y then goes ahead, and that no other key but Ctrl-C ends the game, is
-  only tested.
-- Changing books gives you the seed that was asked for, with that seed's puzzles and without the
-  rules. Or else it notes that the book is busy, and leaves your game as it was. It saves nothing as it
-  opens the book, and each later write is of the open seed's book, to that seed's save
-  (src/sitting.stet). Which seed a key asks for, whether it's really busy, and that the stars, words
-  and undo steps are the ones in its file, is only tested.
-- Unless saving is off, each change to the stars, the open page or a page's moves makes a save due,
-  and no other move, edit, hint or turn does (src/app.stet). That it's written before the screen shows
-  it, and counts as saved only if that worked, is only tested.
-- A save has the book's seed, open page, stars and every page's moves, and its bytes read back the
-  same. A book that's resumed from one has just those, on that seed's puzzles. Replaying a page's
-  moves gives back exactly its words and undo history (src/save.stet, src/app.stet, src/game.stet).
-  That the game never takes its own save for a damaged one is only tested.
-- Whatever a save holds, no page has a word from outside its bank or more changes than it states,
-  even after undoing (src/game.stet).
+  next word wouldn't fit, and only a lone word can be wider than the page.
+- A paragraph wins exactly when rain lands on every flower and none lands on the inkwell.
+- A page has one more cloud than flowers. Clouds never touch, and nor do the pots and the inkwell.
+  That they all fit on the page is only tested.
 
-**Checked whenever a level is built:** its hidden paragraph keeps to the bank and to the stated
-number of changes, and wins. Its opening waters no flower, and no wording wins in fewer changes.
-It's proved that no page gets past these checks without meeting them, and that the search for a
-shorter way misses none (src/level.stet, src/builder.stet, src/solver.stet).
+Playing (src/puzzle.stet, game.stet and app.stet)
+- Each word is the one that the page began with, or a bank word of the same kind. No bank word is in
+  two places, and you never have more changes than the page allows. That holds whatever is in a
+  save, and after any undo.
+- A bank word of the right kind is refused only if it needs a change and you have none left. A
+  refusal changes nothing. A swap changes no other word, unless it moves a bank word from there.
+  Which word Space tries next is only tested.
+- One undo takes back exactly one swap, put-back or restart.
+- A hint selects a word that differs from the hidden solution, and that you can afford to change.
+  What the hint says is only tested.
+- A won page ignores swaps, put-backs, hints and the arrows.
+- Any swap that wins earns the page its star. You never earn one without a win, and play never takes
+  one away.
+- Turning the page loses no words or undo history. Going on after a win leads to the next unsolved
+  page, round the end of the book.
+- Every page is built from its book's seed. That another seed gives other puzzles is only tested.
+
+Saving and changing books (src/app.stet, game.stet, save.stet and sitting.stet)
+- Unless saving is off, any change to your stars, your open page or a page's words marks the book as
+  needing a save. That the save is then written, before the screen shows the change, is only tested.
+- A save holds the book's seed, open page, stars and every move. If the game accepts the save, you
+  get back exactly those, with the same words and undo history. That it always accepts its own saves
+  is only tested.
+- Before you quit or change books, you're asked exactly when the game is "Not saved" and you have a
+  star or something to undo. Staying changes nothing. That a failed save always makes the game "Not
+  saved" is only tested.
+- Changing books opens the seed that you asked for, with that seed's puzzles, and skips the rules.
+  Or else it reports that book as open elsewhere, and leaves your game as it was. Whether it's really
+  open elsewhere is only tested. Opening a book doesn't save it.
+- After you change books, you should see that book's progress alone, and your changes should go into
+  its save alone. Just part of that is proved: each save that's written is marked with the open
+  book's seed. That the right file is read and written is only tested.
+
+**Checked whenever a page is built:** its hidden solution wins, using only the bank and the stated
+number of changes. No flower starts out watered, and there's no way to win in fewer changes. It's
+proved that these checks let no bad page through (src/level.stet, builder.stet and solver.stet).
 
 **Only tested**
 - That the builder finds a level at all. It tries until it does, and isn't proved to end. All twelve
@@ -129,8 +127,9 @@ shorter way misses none (src/level.stet, src/builder.stet, src/solver.stet).
   out of one book as they change books, and freeing the one that's left. The real main runs on a
   simulated machine, with races, kills, power cuts and a failing disk (src/storage.tests). The built
   program is timed with 10,000 steps to undo, and changes books in two windows (test/run.stet).
-- Which key does what, where the arrows go, and that no key changes a page that's out of sight. One
-  test wins all twelve pages by keys.
+- Which key does what, where the arrows go, and that no key changes a page that's out of sight. That
+  includes which seed `--seed`, `>` and `<` ask for, that only y or Y confirms a question, and that
+  only Ctrl-C skips one. One test wins all twelve pages by keys.
 - The screen. On every page, tests read back the words, the highlight, each mark of the rain, the
   garden, the bank and the status line, and compare them with the game. They also read the foot, and
   the question that q asks, in windows of many sizes. Nothing checks how the colors look.
