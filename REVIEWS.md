@@ -60,3 +60,58 @@ All of it was on the built program, through pseudo-terminals, and went as it sho
   seeds, no terminal, and 10,000 presses of Space on one page.
 
 I didn't try a full disk, a power cut, or a folder that the user may not write.
+
+## 2027-01-09: failing disks, restored saves and odd terminals (at b99d0a4)
+This looked where the review above didn't. I found one small bug, and no wrong verdict or panic. The
+code hasn't changed since that review, and I didn't try its two bugs again.
+
+### Bug
+**A backup that's copied in while its book is open is overwritten without warning, if it's just one
+change old.**
+- Input: with XDG_STATE_HOME naming an empty folder, in a window of 78 by 22, start, and press Enter,
+  Space (which wins with "slept") and q. Copy `seed-1` aside. Start, and press u. Copy the backup over
+  `seed-1`, and press n.
+- Right: "Not saved: another file is in the save's place", and the restored file is left alone.
+  NOTES.md says "If another file takes the save's place, the game is 'Not saved' until that file
+  goes". The game does just that if two changes, such as u and n, come before the backup is restored.
+- Seen: there's no "Not saved", and n replaces the restored file. At the next start, page 1 has its
+  star, but "wept" and nothing to undo. What's lost is that one change.
+
+### For the owner to decide
+- **A replaced save isn't noticed until the next change, so q can lose a star without asking.** I
+  pressed right and 1, copied `seed-1` aside, won with u, left and Space, and copied the old file
+  back, as a syncing program might. "Not saved" never showed, q ended at once, and the book reopened
+  with no star. That suits someone who's restoring a backup, but rule 9 and the line quoted above say
+  otherwise. The message is as slow to go: it stays after the other file has been removed, until the
+  next try at saving. Should the game look before it ends, or should NOTES.md say "at the next change"?
+- **One bad moment as a book opens costs everything that's played in it afterwards.** README.md and
+  NOTES.md name this. With a file in place of the folder, I won page 1 and then removed the file. The
+  game stayed "Not saved", and the only way to get it saving again, `>`, y, `<`, threw the star away.
+  One failed sync or lock at the start also leaves it "Not saved", and shows a book that has a good
+  save as new. Should a book that has no save yet try the folder again?
+- **Ctrl-C and signals aren't always "at once", as NOTES.md has it.** None of these lost a save.
+  - After a paste whose end never arrives (`ESC [200~abc`), the game ignored Space, q and Ctrl-C. It
+    was still running after a minute of Ctrl-C. I sent those bytes by hand, and it should be rare.
+  - On a slow disk (40 ms added to each sync), holding Space on "kite" for 3 s made Ctrl-C wait 4.5 s.
+  - If the terminal has stopped reading, as with a stalled connection, SIGTERM takes 10 to 12 s.
+  - While a played book opens, both wait for it: 2 s for seed 2660, the slowest that I found.
+
+### What else I tried
+All of it went as it should. It was on the built program, through pseudo-terminals, except the pages.
+- 139 runs across two books, in which system calls were made to fail, once or from then on: a full
+  disk, a quota, a read-only disk, denied access, no locks, and errors in reads and syncs. Every book
+  reopened no earlier than its last screen without "Not saved", and no stray file was left. Limits on
+  the size of a file and on open files kept the last good save too.
+- 600 garbled saves with their checksums put right. 580 were set aside unchanged, and 20 opened and
+  played. Another book's save under the wrong name was set aside, and worked once it was moved back.
+- 43,766 pages, from about 3,600 seeds, through a caller of my own. Each was built, in 1.4 s at worst.
+  Each garden fitted, no bank repeated a word, each fork was there, and each inkwell mattered.
+- Under a real shell: Ctrl-Z with fg, bg, kill, a resize or a closed window, starting in the
+  background, SIGHUP ignored, and piping the game into itself. No game outlived its window.
+- The folder as a link, a dangling link, and moved away and back during play. Odd names for it, and no
+  HOME. Seven values of TERM, NO_COLOR, windows from 0 by 0 to 2000 by 1000, the keypad's Enter, Alt
+  and function keys, and bytes that aren't UTF-8. A window that claims to be 65535 by 65535 took over
+  2 GB and didn't answer in the 3.5 s that I gave it, but no real one is that large.
+
+The disk's faults were injected by strace, so I didn't try a disk that's really full or a folder that's
+really forbidden. Nor did I try a power cut, or look at the colors.
