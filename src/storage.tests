@@ -817,3 +817,23 @@ test "whatever fails as books change, a game that's saved holds its own book and
     expect line(reopened, 1) == "Seed 2" and has_star(reopened)
   })
 }
+
+const replaced = "Not saved: another file is in the save's place"
+
+fn copy_of_save(seed: u64) -> List<u8> { save_of(seed) else panic("it was saved") }
+
+test "a backup from just one change ago isn't replaced" with scenarios {
+  on_machine(() => {
+    finish(start(), "\r q")
+    backup = copy_of_save(1)
+    game = start()
+    _ = press(game, "u")
+    write_file("state/rain/seed-1", backup)
+
+    expect press(game, "n").contains("Page 2:") and line(game, 1) == "Seed 1   {replaced}"
+    expect save_of(1) == backup
+    finish(game, "qy")
+    again = start()
+    expect shows(again, "Page 1:") and is_won_with(again, "slept")
+  })
+}
