@@ -118,6 +118,9 @@ fn SaveFile.set_aside(self) {
 
 // If this fails, or the game is killed in the middle of it, the file is still a whole save.
 pub fn SaveFile.write(edit self, saved: Save) {
+  // Once a save is written, no earlier one passes for the game's own.
+  claim if succeeds { @known.size == 1 and save.decode(@known[0]) == saved }
+
   // The lock doesn't stop the player from copying a save in, or from deleting the lock's own file.
   found = @read() catch _ { fail Trouble.unreadable }
   if found is some(there) and not @known.has(there) { fail Trouble.replaced }

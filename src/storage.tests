@@ -837,3 +837,92 @@ test "a backup from just one change ago isn't replaced" with scenarios {
     expect shows(again, "Page 1:") and is_won_with(again, "slept")
   })
 }
+
+// How many saves ago a copy was made.
+type Age = Int where 0 <= it <= 3
+type Happening = swap | undo | turn | copy_in(Age) | delete | fill_disk | free_disk
+type Happenings = List<Happening> where it.size <= 16
+
+// A window on seed 1, and what the rules say of its book and its save.
+type Watched {
+  game: HostProcess,
+  book: App,
+  // What the game last read or wrote, and then all that it has since tried to write.
+  own: List<List<u8>> = [],
+  // Each save that there has been, with the newest first.
+  copies: List<List<u8>> = [],
+  is_full: Bool = false,
+}
+
+// Returns why the book isn't saved, if the game shouldn't have been able to write `contents`.
+fn Watched.expect_write(edit self, before: List<u8>?, contents: List<u8>) -> Trouble? {
+  if before is some(there) and not @own.has(there) {
+    expect save_of(1) == before
+    return :replaced
+  }
+
+  if @is_full {
+    expect save_of(1) == before
+    @own.push(contents)
+    return :disk_full
+  }
+
+  expect save_of(1) == contents
+  @own = [contents]
+  @copies.insert(0, contents)
+  none
+}
+
+// Checks that the book was saved if it had to be, and that the file was otherwise left alone.
+fn Watched.expect_save(edit self, before: List<u8>?) {
+  if @book.saving is :up_to_date { expect save_of(1) == before }
+  var book = copy @book
+  book.save(saved => {
+    if @expect_write(before, save.encode(saved)) is some(trouble) { fail trouble }
+  })
+
+  @book = book
+}
+
+fn Watched.play(edit self, key: Str, change: fn(edit App)) {
+  before = save_of(1)
+  _ = press(@game, key)
+  change(edit @book)
+  if @book.saving is :due { @expect_save(before) } else { expect save_of(1) == before }
+}
+
+fn Watched.live_through(edit self, happening: Happening) {
+  match happening {
+    :swap => @play(" ", (edit book) => book.reword(:cycle))
+    :undo => @play("u", (edit book) => book.undo())
+    :turn => {
+      (key, pages) = if @book.page == 0 { ("n", 1) } else { ("p", -1) }
+      @play(key, (edit book) => book.turn(pages))
+    }
+    :copy_in(age) => {
+      older = @copies.get(age) else return
+
+      // After a write has failed, the rules let the game either replace its own file or leave it.
+      if @own.size == 1 or not @own.has(older) { write_file("state/rain/seed-1", older) }
+    }
+    :delete => remove_file("state/rain/seed-1")
+    :fill_disk | :free_disk => {
+      @is_full = happening is :fill_disk
+      set_disk_fault(if @is_full { :full } else { :ok }, optional: true)
+    }
+  }
+
+  warning = if @book.saving is :failed(trouble) { "   Not saved: {trouble.reason}" } else { "" }
+  expect line(@game, 1) == "Seed 1{warning}"
+}
+
+test "whatever is copied in or deleted, the game replaces only its own save" (
+  happenings: Happenings,
+) with scenarios {
+  set_time_limit(120s)
+  on_machine(() => {
+    var watched = Watched { game: start(), book: App.new(1, :up_to_date) }
+    _ = press(watched.game, "\r")
+    for happening in [Happening.swap, :undo, :turn] + happenings { watched.live_through(happening) }
+  })
+}
