@@ -22,7 +22,8 @@
 10. Whatever a save holds, no page ever has a word from outside its bank or more changes than it
     states, even after undoing.
 11. Playing one book never changes another's save.
-12. A save that the game hasn't read is never replaced, and a damaged one is kept unchanged.
+12. The game never replaces a save unless it's what the game last read or wrote there, or has since
+    tried to write. A damaged one is kept unchanged.
 13. After `>` or `<`, every puzzle, word, star and undo step that I see belongs to the seed under the
     title, and my changes go into that book's save alone.
 14. Changing books never lets two windows into one save.
@@ -82,7 +83,8 @@
   stays open. That's decided again each time that a book opens.
 - A folder that opens, but turns out to take no writes, counts as a later write that fails.
 - If a book's save or its folder is deleted while the book is open, the next change saves it all
-  again. If another file takes the save's place, the game is "Not saved" until that file goes.
+  again. If another file takes the save's place, the game is "Not saved" until that file goes. Any
+  older copy that differs from what the game last saved counts as another file.
 - Deleting the folder lets a second window into a book that's open. Once one of the two has saved,
   the other is "Not saved".
 - Without `--seed`, the book that was saved last opens even if its file has been deleted, and so

@@ -49,7 +49,8 @@ fn HeldLocks.keep_only(edit self, seed: u64) { @by_seed.retain((held, _) => held
 pub type SaveFile {
   folder: Path,
   pub readonly seed: u64,
-  // What the file may hold, if only this game has written it since it was read.
+  // What the file may hold, if only this game has written it since it was read. There's more than
+  // one choice only after a write that failed.
   known: List<List<u8>> = [],
 }
   claim every method { @seed == old @seed }
@@ -135,5 +136,6 @@ pub fn SaveFile.write(edit self, saved: Save) {
     fail if e.reason is :full { Trouble.disk_full } else { Trouble.unwritable }
   }
 
+  @known = [contents]
   record_last_seed(@folder, @seed)
 }
