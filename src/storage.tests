@@ -926,3 +926,31 @@ test "whatever is copied in or deleted, the game replaces only its own save" (
     for happening in [Happening.swap, :undo, :turn] + happenings { watched.live_through(happening) }
   })
 }
+
+// Nearly all of a write's time goes in its syncs, and the first comes before the file is replaced.
+test "a backup that's copied in while a change is being saved isn't replaced" with scenarios {
+  on_machine(() => {
+    game = start()
+    _ = press(game, "\r ")
+    backup = copy_of_save(1)
+    _ = press(game, "un")
+    if each(false, true) { remove_file("state/rain/seed-1") }
+
+    set_disk_fault(:slow(100ms))
+    game.type_text("p")
+    for _ in 0..100 {
+      if is_writing() { break }
+      wait(10ms)
+    }
+
+    expect is_writing()
+    write_file("state/rain/seed-1", backup)
+    wait(1s)
+    expect save_of(1) == backup and line(game, 1) == "Seed 1   {replaced}"
+  })
+}
+
+// A write goes to a hidden file first.
+fn is_writing() -> Bool {
+  all_files().any((path, contents) => path.starts_with("state/rain/.") and not contents.is_empty())
+}
