@@ -1,4 +1,5 @@
 // The folder of saves. This is the only module that touches a file.
+import file_changes { Snapshot }
 import io
 import settings
 import system { Path }
@@ -131,9 +132,15 @@ pub fn SaveFile.write(edit self, saved: Save) {
   @known = if found is some(there) { [there, contents] } else { [contents] }
   {
     if found is none { io.make_folders(@folder) }
-    io.save(@path(), contents)
+
+    // This looks again once the new file is synced, since that can take a while.
+    Snapshot { bytes: found }.replace_if_unchanged(@path(), contents)
   } catch e {
-    fail if e.reason is :full { Trouble.disk_full } else { Trouble.unwritable }
+    fail match e.reason {
+      :changed => Trouble.replaced
+      :full => Trouble.disk_full
+      else => Trouble.unwritable
+    }
   }
 
   @known = [contents]
