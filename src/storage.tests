@@ -954,3 +954,39 @@ test "a backup that's copied in while a change is being saved isn't replaced" wi
 fn is_writing() -> Bool {
   all_files().any((path, contents) => path.starts_with("state/rain/.") and not contents.is_empty())
 }
+
+test "q and > ask if an older copy has taken the save's place" with scenarios {
+  on_machine(() => {
+    game = start()
+    _ = press(game, "\r{right}1")
+    older = copy_of_save(1)
+    _ = press(game, "u\x1b[D ")
+    expect is_won_with(game, "slept")
+    write_file("state/rain/seed-1", older)
+
+    expect press(game, "q").contains(question) and line(game, 1) == "Seed 1   {replaced}"
+    expect press(game, "x>").contains(book_question)
+    _ = press(game, "x")
+    expect save_of(1) == older
+
+    remove_file("state/rain/seed-1")
+    finish(game, "q")
+    again = start()
+    expect shows(again, "Page 1:") and is_won_with(again, "slept")
+  })
+}
+
+test "if the save has only been deleted, leaving asks nothing and writes nothing" with scenarios {
+  on_machine(() => {
+    game = start()
+    _ = press(game, "\r ")
+    main_host().run_function(() => io.remove_tree(each("state/rain/seed-1", "state")))
+    finish(game, each("q", ">q", "<q"))
+    expect save_of(1) is none
+
+    again = start()
+    expect shows_rules(again)
+    _ = press(again, "\r")
+    expect has_word(again, "wept") and not has_star(again)
+  })
+}
