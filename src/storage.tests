@@ -840,13 +840,18 @@ test "a backup from just one change ago isn't replaced" with scenarios {
 
 // How many saves ago a copy was made.
 type Age = Int where 0 <= it <= 3
-type Happening = swap | undo | turn | copy_in(Age) | delete | fill_disk | free_disk
+type Way = quit | higher | lower
+type Happening = swap | undo | turn | leave(Way) | copy_in(Age) | delete | fill_disk | free_disk
 type Happenings = List<Happening> where it.size <= 16
 
 // A window on seed 1, and what the rules say of its book and its save.
 type Watched {
   game: HostProcess,
   book: App,
+  // The book as a save, unless it opened afresh and hasn't been changed.
+  contents: List<u8>? = none,
+  // Why it's "Not saved".
+  trouble: Trouble? = none,
   // What the game last read or wrote, and then all that it has since tried to write.
   own: List<List<u8>> = [],
   // Each save that there has been, with the newest first.
@@ -854,41 +859,79 @@ type Watched {
   is_full: Bool = false,
 }
 
-// Returns why the book isn't saved, if the game shouldn't have been able to write `contents`.
-fn Watched.expect_write(edit self, before: List<u8>?, contents: List<u8>) -> Trouble? {
-  if before is some(there) and not @own.has(there) {
-    expect save_of(1) == before
-    return :replaced
-  }
+fn Watched.is_another(self, file: List<u8>?) -> Bool { file is some(there) and not @own.has(there) }
 
-  if @is_full {
-    expect save_of(1) == before
+// `before` is what the file held before the game tried to write `contents`.
+fn Watched.expect_write(edit self, before: List<u8>?, contents: List<u8>) {
+  if @is_another(before) {
+    @trouble = :replaced
+  } else if @is_full {
+    @trouble = :disk_full
     @own.push(contents)
-    return :disk_full
+  } else {
+    @trouble = none
+    @own = [contents]
+    @copies.insert(0, contents)
   }
 
-  expect save_of(1) == contents
-  @own = [contents]
-  @copies.insert(0, contents)
-  none
-}
-
-// Checks that the book was saved if it had to be, and that the file was otherwise left alone.
-fn Watched.expect_save(edit self, before: List<u8>?) {
-  if @book.saving is :up_to_date { expect save_of(1) == before }
-  var book = copy @book
-  book.save(saved => {
-    if @expect_write(before, save.encode(saved)) is some(trouble) { fail trouble }
-  })
-
-  @book = book
+  expect save_of(1) == if @trouble is none { contents } else { before }
 }
 
 fn Watched.play(edit self, key: Str, change: fn(edit App)) {
   before = save_of(1)
   _ = press(@game, key)
   change(edit @book)
-  if @book.saving is :due { @expect_save(before) } else { expect save_of(1) == before }
+
+  var changed: List<u8>? = none
+  @book.save(saved => changed = save.encode(saved))
+  if changed is some(contents) {
+    @contents = contents
+    @expect_write(before, contents)
+  } else {
+    expect save_of(1) == before
+  }
+}
+
+// She stays if she's asked, and otherwise comes straight back.
+fn Watched.leave(edit self, way: Way) {
+  (key, back) = match way {
+    :quit => ("q", "")
+    :higher => (">", "<")
+    :lower => ("<", ">")
+  }
+
+  before = save_of(1)
+  is_asked = press(@game, key).contains("lose your progress?")
+  if @trouble is not none and @contents is some(contents) {
+    @expect_write(before, contents)
+  } else {
+    expect save_of(1) == before
+    @trouble = if @is_another(before) { :replaced } else { none }
+  }
+
+  has_progress = @contents is some(contents)
+    and save.decode(contents) is some(saved)
+    and saved.pages.any(page => page.has_star or not page.moves.is_empty())
+  expect is_asked == (has_progress and @trouble is not none)
+  if is_asked {
+    _ = press(@game, "x")
+    return
+  }
+
+  // Whatever the rules above say, nothing is lost unasked unless the save was deleted.
+  expect not has_progress or save_of(1) == @contents or before is none
+
+  set_disk_fault(:ok)
+  game = if way is :quit { start("--seed 1") } else { @game }
+  _ = press(game, if shows_rules(game) { "\r" } else { back })
+  self = Watched.opened(game, @copies)
+}
+
+fn Watched.opened(game: HostProcess, copies: List<List<u8>>) -> Watched {
+  contents = save_of(1) else return Watched { game, book: App.new(1, :up_to_date), copies }
+  saved = save.decode(contents) else panic("it's damaged")
+  book = App.resume(saved, 1) else panic("it's against the rules")
+  Watched { game, book, contents, own: [contents], copies }
 }
 
 fn Watched.live_through(edit self, happening: Happening) {
@@ -899,6 +942,7 @@ fn Watched.live_through(edit self, happening: Happening) {
       (key, pages) = if @book.page == 0 { ("n", 1) } else { ("p", -1) }
       @play(key, (edit book) => book.turn(pages))
     }
+    :leave(way) => @leave(way)
     :copy_in(age) => {
       older = @copies.get(age) else return
 
@@ -912,16 +956,17 @@ fn Watched.live_through(edit self, happening: Happening) {
     }
   }
 
-  warning = if @book.saving is :failed(trouble) { "   Not saved: {trouble.reason}" } else { "" }
-  expect line(@game, 1) == "Seed 1{warning}"
+  warning = if @trouble is some(trouble) { "   Not saved: {trouble.reason}" } else { "" }
+  expect line(@game, 1) == "Seed 1{warning}" and shows(@game, "Page {@book.page + 1}:")
+  expect line(@game, 0).count("*") == @book.solved.size
 }
 
-test "whatever is copied in or deleted, the game replaces only its own save" (
+test "whatever is copied in or deleted, the game replaces only its own save, and loses none unasked" (
   happenings: Happenings,
 ) with scenarios {
   set_time_limit(120s)
   on_machine(() => {
-    var watched = Watched { game: start(), book: App.new(1, :up_to_date) }
+    var watched = Watched.opened(start(), [])
     _ = press(watched.game, "\r")
     for happening in [Happening.swap, :undo, :turn] + happenings { watched.live_through(happening) }
   })
@@ -988,5 +1033,26 @@ test "if the save has only been deleted, leaving asks nothing and writes nothing
     expect shows_rules(again)
     _ = press(again, "\r")
     expect has_word(again, "wept") and not has_star(again)
+  })
+}
+
+test "leaving finds the same fault with what's in the save's place as a change does"
+    with scenarios {
+  on_machine(() => {
+    game = start()
+    _ = press(game, "\r ")
+    remove_file("state/rain/seed-1")
+    main_host().run_function(() => match each(0..4) {
+      0 => io.save("state/rain/seed-1", "")
+      1 => io.make_folders("state/rain/seed-1")
+      2 => file_details.make_symlink("gone", "state/rain/seed-1")
+      else => file_details.make_symlink("../gone", "state/rain/seed-1")
+    })
+
+    before = all_files()
+    expect press(game, each("q", ">", "<")).contains("lose your progress?")
+    warning = line(game, 1)
+    _ = press(game, "xn")
+    expect warning.contains("Not saved") and line(game, 1) == warning and all_files() == before
   })
 }
