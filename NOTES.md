@@ -15,10 +15,11 @@
 6. Every level can be solved within its stated number of word changes.
 7. Apart from Ctrl-C, no single key ends a game in which I have something to lose, and choosing to
    stay changes nothing. I have something to lose only while the game is "Not saved", and I have a
-   star or any page has something to undo.
+   star or any page has something to undo. So q, `>` and `<` never leave a star or an undo step
+   unsaved without asking, unless I deleted the save.
 8. A won page offers no swap, put-back or hint.
 9. However the game ends, a book reopens exactly as it stood at one moment, no earlier than its last
-   screen without "Not saved".
+   screen without "Not saved", unless its save has been deleted or replaced since.
 10. Whatever a save holds, no page ever has a word from outside its bank or more changes than it
     states, even after undoing.
 11. Playing one book never changes another's save.
@@ -83,8 +84,11 @@
   stays open. That's decided again each time that a book opens.
 - A folder that opens, but turns out to take no writes, counts as a later write that fails.
 - If a book's save or its folder is deleted while the book is open, the next change saves it all
-  again. If another file takes the save's place, the game is "Not saved" until that file goes. Any
-  older copy that differs from what the game last saved counts as another file.
+  again. Until then, leaving asks nothing and writes nothing.
+- If something else takes the save's place, the game notices at the next change, q, `>` or `<`, even
+  one that's refused, and that counts as a write that fails. Any older copy that differs from what
+  the game last saved is something else. A book that opened afresh and hasn't been changed has
+  nothing to try again, so it still gets no save.
 - Deleting the folder lets a second window into a book that's open. Once one of the two has saved,
   the other is "Not saved".
 - Without `--seed`, the book that was saved last opens even if its file has been deleted, and so

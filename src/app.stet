@@ -3,7 +3,7 @@ import ./book
 import ./cursor { Direction }
 import ./game { Game, Move, Refusal }
 import ./level { Level }
-import ./save { Save, SavedPage, Trouble }
+import ./save { Request, Save, SavedPage, Trouble }
 import ./typeset
 
 pub type App {
@@ -24,6 +24,8 @@ pub type App {
   // How the player chose to leave, while she's being asked if she really means it.
   pub readonly question: Exit? = none,
   pub readonly saving: Saving,
+  // The book opened afresh and hasn't been changed since, so there's nothing to save.
+  is_untouched: Bool = true,
 }
   // No star is ever taken away, and the set of puzzles never changes.
   claim every method { @solved.has_all(old @solved) and @seed == old @seed }
@@ -39,8 +41,8 @@ pub type App {
   }
 
   // A change to the open page, the stars or any page's moves makes a save due, unless saving is
-  // off. Nothing else does, and only `save` brings a book up to date.
-  claim every method except [save, mark_changed] {
+  // off. Nothing else does, and only saving brings a book up to date.
+  claim every method except [save, save_before_leaving, mark_changed] {
     if old @saving is :off(_)
         or (@page == old @page
           and @solved == old @solved
@@ -120,6 +122,7 @@ pub fn App.resume(saved: Save, seed: u64) -> App? {
     selected,
     shows_help: false,
     saving: :up_to_date,
+    is_untouched: false,
   }
 }
 
@@ -141,7 +144,27 @@ pub fn App.save(edit self, write: fn(Save) fails Trouble) {
   @saving = :up_to_date
 }
 
+// Tries a failed save again. If there's nothing to write, it checks that nothing else has taken the
+// save's place.
+pub fn App.save_before_leaving(edit self, ask_file: fn(Request) fails Trouble) {
+  claim identical(self, App { ..old self, saving: @saving })
+  claim if old @saving is :off(_) {
+    @saving == old @saving
+  } else {
+    @saving is :up_to_date | :failed(_)
+  }
+
+  if @saving is :off(_) { return }
+  if @saving is not :up_to_date and not @is_untouched {
+    return @save(saved => ask_file(:write(saved)))
+  }
+
+  @saving = :up_to_date
+  ask_file(:check) catch trouble { @saving = :failed(trouble) }
+}
+
 fn App.mark_changed(edit self) {
+  @is_untouched = false
   if @saving is not :off(_) { @saving = :due }
 }
 

@@ -10,6 +10,9 @@ pub data SavedPage { has_star: Bool = false, moves: List<Move> = [] }
 
 pub Save is Bytes { is_saved = true }
 
+// What a game can ask of its file. Either fails if something else has taken the save's place.
+pub type Request = write(Save) | check
+
 // Why a game is "Not saved". A reason has to fit on the line after the longest seed.
 pub table Trouble | reason: Str {
   turned_off      | "saving is turned off"

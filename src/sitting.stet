@@ -58,9 +58,12 @@ pub fn Sitting.show(edit self) {
   @release_other_books()
   next_book = view.show(
     edit @app,
-    saved => {
+    request => {
       edit file = @file else panic("saving is off in a game with no file")
-      file.write(saved)
+      match request {
+        :write(saved) => file.write(saved)
+        :check => _ = file.check()
+      }
     },
     seed => @saves is :kept_in(folder) and storage.is_busy(folder, seed, time_to_let_go),
   )

@@ -118,14 +118,29 @@ fn SaveFile.set_aside(self) {
   }
 }
 
+// Returns what the file holds, or none if there's no file. Fails if anything else is in its place.
+// The lock doesn't stop the player from copying a save in, or from deleting the lock's own file.
+pub fn SaveFile.check(self) -> List<u8>? {
+  claim if succeeds and result is some(there) { @known.has(there) }
+  claim never uses files except [files.read]
+
+  found = @read() catch _ { fail Trouble.unreadable }
+  if found is some(there) and not @known.has(there) { fail Trouble.replaced }
+
+  // A link that leads nowhere reads as missing.
+  if found is none and (io.exists(@path()) catch _ { fail Trouble.unreadable }) {
+    fail Trouble.unwritable
+  }
+
+  found
+}
+
 // If this fails, or the game is killed in the middle of it, the file is still a whole save.
 pub fn SaveFile.write(edit self, saved: Save) {
   // Once a save is written, no earlier one passes for the game's own.
   claim if succeeds { @known.size == 1 and save.decode(@known[0]) == saved }
 
-  // The lock doesn't stop the player from copying a save in, or from deleting the lock's own file.
-  found = @read() catch _ { fail Trouble.unreadable }
-  if found is some(there) and not @known.has(there) { fail Trouble.replaced }
+  found = @check()
 
   // A write that fails may still have taken the file's place.
   contents = save.encode(saved)

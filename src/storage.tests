@@ -1056,3 +1056,20 @@ test "leaving finds the same fault with what's in the save's place as a change d
     expect warning.contains("Not saved") and line(game, 1) == warning and all_files() == before
   })
 }
+
+test "a file that comes and goes while a book is only looked at leaves it with no save"
+    with scenarios {
+  on_machine(() => {
+    _ = start("--seed 2")
+    game = start("--seed 1")
+    write_file("state/rain/seed-1", "another file")
+    ask_for_book(game, "\r>")
+    expect line(game, 1) == "Seed 1   {replaced}" and status(game) == second_is_busy
+
+    remove_file("state/rain/seed-1")
+    ask_for_book(game, ">")
+    expect line(game, 1) == "Seed 1"
+    finish(game, "q")
+    expect save_of(1) is none
+  })
+}

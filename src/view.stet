@@ -8,7 +8,7 @@ import ./game { Game, Refusal }
 import ./garden
 import ./help
 import ./palette
-import ./save { Save, Trouble }
+import ./save { Request, Save, Trouble }
 import ./scene
 
 const columns = 78
@@ -30,9 +30,9 @@ const arrows: List<(Key, Direction)> = [
 ]
 
 // This runs again after every key or timer, so it changes the state only inside a handler.
-// `write` saves the book, and `is_busy` says whether another window has a seed's book open. Returns
-// the seed of the book to open next, if the player is leaving this one.
-pub fn show(edit app: App, write: fn(Save) fails Trouble, is_busy: fn(u64) -> Bool) -> u64? {
+// `ask_file` reaches the book's save, and `is_busy` says whether another window has a seed's book
+// open. Returns the seed of the book to open next, if the player is leaving this one.
+pub fn show(edit app: App, ask_file: fn(Request) fails Trouble, is_busy: fn(u64) -> Bool) -> u64? {
   claim app.seed == old app.seed
 
   var next_book: u64? = none
@@ -44,7 +44,7 @@ pub fn show(edit app: App, write: fn(Save) fails Trouble, is_busy: fn(u64) -> Bo
       }
     }
   } else if ui.is_pressed(:char('q')) {
-    app.save(write)
+    app.save_before_leaving(ask_file)
     if app.try_to_leave(:quit) { ui.quit() }
   }
 
@@ -53,7 +53,7 @@ pub fn show(edit app: App, write: fn(Save) fails Trouble, is_busy: fn(u64) -> Bo
     if width >= columns and height >= rows {
       if app.busy_seed is not none { forget_busy_seed_at_a_key(edit app) }
       if not app.shows_help and chosen_book(app) is some(seed) {
-        app.save(write)
+        app.save_before_leaving(ask_file)
 
         // There's no use in asking her about a book that she can't have.
         if app.has_something_to_lose() and is_busy(seed) {
@@ -63,7 +63,7 @@ pub fn show(edit app: App, write: fn(Save) fails Trouble, is_busy: fn(u64) -> Bo
         }
       }
 
-      play(edit app, write)
+      play(edit app, saved => ask_file(:write(saved)))
     } else if app.question is some(exit) {
       ui.text(question_for(exit), style: palette.bad)
     } else {

@@ -613,7 +613,8 @@ test "each change is saved before it shows, or else the page says so and q tries
     frame = session.render((edit provider) => with ui.View = edit provider {
       _ = show(
         edit app,
-        saved => {
+        request => {
+          :write(saved) = request else return
           offered.push(saved)
           if is_full { fail Trouble.disk_full }
         },
