@@ -1073,3 +1073,49 @@ test "a file that comes and goes while a book is only looked at leaves it with n
     expect save_of(1) is none
   })
 }
+
+fn set_aside(seed: u64, number: Int) -> List<u8>? {
+  read_file_bytes("state/rain/seed-{seed}.damaged-{number}")
+}
+
+test "a damaged save stays, and gives its message, until the first change" with scenarios {
+  on_machine(() => {
+    finish(start("--seed 2"), "\r1q")
+    cut = copy copy_of_save(2)[..10]
+    write_file("state/rain/seed-2", cut)
+
+    passing = start("--seed 1")
+    _ = press(passing, "\r>>")
+    expect line(passing, 1) == "Seed 3"
+    _ = press(passing, "<")
+    expect line(passing, 1) == "Seed 2" and not has_star(passing)
+    expect status(passing) == damage_message
+    finish(passing, "q")
+    expect save_of(2) == cut and set_aside(2, 1) is none
+
+    changing = start("--seed 2")
+    expect not shows_rules(changing) and status(changing) == damage_message
+    finish(changing, "1q")
+    expect set_aside(2, 1) == cut
+
+    again = start("--seed 2")
+    expect is_won_with(again, "speckled") and not shows(again, "damaged")
+  })
+}
+
+test "a backup that takes a damaged save's place is left alone" with scenarios {
+  on_machine(() => {
+    finish(start("--seed 2"), "\r1q")
+    backup = copy_of_save(2)
+    write_file("state/rain/seed-2", "")
+    game = start("--seed 2")
+    expect status(game) == damage_message
+    write_file("state/rain/seed-2", backup)
+
+    expect press(game, "n").contains("Page 2:") and line(game, 1) == "Seed 2   {replaced}"
+    finish(game, "q")
+    expect save_of(2) == backup and set_aside(2, 1) is none
+    again = start("--seed 2")
+    expect shows(again, "Page 1:") and is_won_with(again, "speckled")
+  })
+}
