@@ -91,6 +91,9 @@ fn SaveFile.read(self) -> List<u8>? {
 pub fn SaveFile.open_book(edit self) -> App {
   claim result.seed == @seed and result.has_puzzles_of(@seed)
 
+  // Just looking changes no file.
+  claim never uses files except [files.read]
+
   found = @read() catch _ { return App.new(@seed, :off(:unreadable)) }
   contents = found else return App.new(@seed, :up_to_date)
   if save.decode(contents) is some(saved) and App.resume(saved, @seed) is some(resumed) {

@@ -841,7 +841,19 @@ test "a backup from just one change ago isn't replaced" with scenarios {
 // How many saves ago a copy was made.
 type Age = Int where 0 <= it <= 3
 type Way = quit | higher | lower
-type Happening = swap | undo | turn | leave(Way) | copy_in(Age) | delete | fill_disk | free_disk
+
+type Happening =
+  | swap
+  | undo
+  | turn
+  | leave(Way)
+  | kill
+  | copy_in(Age)
+  | damage(is_empty: Bool)
+  | delete
+  | fill_disk
+  | free_disk
+
 type Happenings = List<Happening> where it.size <= 16
 
 // A window on seed 1, and what the rules say of its book and its save.
@@ -856,25 +868,41 @@ type Watched {
   own: List<List<u8>> = [],
   // Each save that there has been, with the newest first.
   copies: List<List<u8>> = [],
+  // The damaged save that the book opened with, until the first try at saving.
+  damaged: List<u8>? = none,
+  set_aside: List<List<u8>> = [],
   is_full: Bool = false,
 }
 
-fn Watched.is_another(self, file: List<u8>?) -> Bool { file is some(there) and not @own.has(there) }
+fn Watched.is_another(self, file: List<u8>?) -> Bool {
+  file is some(there) and not @own.has(there) and @damaged != there
+}
 
 // `before` is what the file held before the game tried to write `contents`.
 fn Watched.expect_write(edit self, before: List<u8>?, contents: List<u8>) {
   if @is_another(before) {
     @trouble = :replaced
-  } else if @is_full {
+    expect save_of(1) == before
+    return
+  }
+
+  // A rename takes no room, so it works on a full disk.
+  var left = before
+  if @damaged.take() is some(damaged) and before == damaged {
+    @set_aside.push(damaged)
+    left = none
+  }
+
+  if @is_full {
     @trouble = :disk_full
     @own.push(contents)
+    expect save_of(1) == left
   } else {
     @trouble = none
     @own = [contents]
     @copies.insert(0, contents)
+    expect save_of(1) == contents
   }
-
-  expect save_of(1) == if @trouble is none { contents } else { before }
 }
 
 fn Watched.play(edit self, key: Str, change: fn(edit App)) {
@@ -922,16 +950,30 @@ fn Watched.leave(edit self, way: Way) {
   expect not has_progress or save_of(1) == @contents or before is none
 
   set_disk_fault(:ok)
-  game = if way is :quit { start("--seed 1") } else { @game }
-  _ = press(game, if shows_rules(game) { "\r" } else { back })
-  self = Watched.opened(game, @copies)
+  if way is :quit { @game = start("--seed 1") } else { _ = press(@game, back) }
+  @expect_opening()
 }
 
-fn Watched.opened(game: HostProcess, copies: List<List<u8>>) -> Watched {
-  contents = save_of(1) else return Watched { game, book: App.new(1, :up_to_date), copies }
-  saved = save.decode(contents) else panic("it's damaged")
-  book = App.resume(saved, 1) else panic("it's against the rules")
-  Watched { game, book, contents, own: [contents], copies }
+// The book has just opened, and has to be what its file holds.
+fn Watched.expect_opening(edit self) {
+  self = Watched {
+    game: @game,
+    copies: @copies,
+    set_aside: @set_aside,
+    book: App.new(1, :up_to_date),
+  }
+
+  if save_of(1) is some(there) {
+    if save.decode(there) is some(saved) {
+      @book = App.resume(saved, 1) else panic("it's against the rules")
+      (@contents, @own) = (there, [there])
+    } else {
+      @damaged = there
+    }
+  }
+
+  if shows_rules(@game) { _ = press(@game, "\r") }
+  expect (status(@game) == damage_message) == (@damaged is not none)
 }
 
 fn Watched.live_through(edit self, happening: Happening) {
@@ -943,6 +985,13 @@ fn Watched.live_through(edit self, happening: Happening) {
       @play(key, (edit book) => book.turn(pages))
     }
     :leave(way) => @leave(way)
+    :kill => {
+      @game.signal(:kill)
+      set_disk_fault(:ok)
+      @game = start("--seed 1")
+      @expect_opening()
+    }
+    :damage(is_empty) => write_file("state/rain/seed-1", if is_empty { "" } else { "garbled" })
     :copy_in(age) => {
       older = @copies.get(age) else return
 
@@ -959,16 +1008,21 @@ fn Watched.live_through(edit self, happening: Happening) {
   warning = if @trouble is some(trouble) { "   Not saved: {trouble.reason}" } else { "" }
   expect line(@game, 1) == "Seed 1{warning}" and shows(@game, "Page {@book.page + 1}:")
   expect line(@game, 0).count("*") == @book.solved.size
+  for at in 0..=@set_aside.size { expect set_aside(1, at + 1) == @set_aside.get(at) }
 }
 
-test "whatever is copied in or deleted, the game replaces only its own save, and loses none unasked" (
+test "whatever happens to a save, the game replaces only its own, and loses none without a word" (
+  is_damaged: Bool,
   happenings: Happenings,
 ) with scenarios {
   set_time_limit(120s)
   on_machine(() => {
-    var watched = Watched.opened(start(), [])
-    _ = press(watched.game, "\r")
-    for happening in [Happening.swap, :undo, :turn] + happenings { watched.live_through(happening) }
+    var watched = Watched { game: start(), book: App.new(1, :up_to_date) }
+    watched.expect_opening()
+    damage: List<Happening> = if is_damaged { [:damage(true), :kill] } else { [] }
+    for happening in [Happening.swap, :undo, :turn] + damage + happenings {
+      watched.live_through(happening)
+    }
   })
 }
 
