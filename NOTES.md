@@ -76,12 +76,14 @@
 - The line under a page's title has the seed, and then any "Not saved" and its reason. The rules and
   "The window is too small" show neither, and don't count as screens for rule 9.
 - A save is damaged if it's empty, cut short, garbled or another seed's, or holds what no play could
-  lead to. Its book opens afresh on page 1, skipping the rules, and has no save until the next change.
+  lead to. Its book opens afresh on page 1, skipping the rules, and gives the message each time. The
+  first change sets the file aside, unless another has taken its place, and saves. If it can't be set
+  aside, that counts as a write that fails.
 - The message about a damaged save goes at an arrow, a page turn, a hint or any key that edits, even
   one that changes nothing.
-- If the folder can't be used as a book opens, its save can't be read or a damaged one can't be set
-  aside, the book starts afresh, with the rules if it's the run's first. Nothing is saved while it
-  stays open. That's decided again each time that a book opens.
+- If the folder can't be used as a book opens, or its save can't be read, the book starts afresh, with
+  the rules if it's the run's first. Nothing is saved while it stays open. That's decided again each
+  time that a book opens.
 - A folder that opens, but turns out to take no writes, counts as a later write that fails.
 - If a book's save or its folder is deleted while the book is open, the next change saves it all
   again. Until then, leaving asks nothing and writes nothing.

@@ -59,12 +59,11 @@ for each book that's been opened. The tests use folders of their own, and never 
 
 - Different books can be open at once, but each in only one window. `>` and `<` free the book that
   you leave, and keep you where you are if the other is open elsewhere.
-- A damaged save is kept as `seed-7.damaged-1`, or the next number that's free, and its book starts
-  afresh.
+- A book with a damaged save starts afresh, and says so each time that it opens. Your first change
+  sets the file aside as `seed-7.damaged-1`, or the next number that's free.
 - If the game can't save, you can still play, and "Not saved" follows the seed, with the reason.
   After a write fails, it tries again at every change and at q, `>` and `<`. If it couldn't use the
-  folder, read the save or set a damaged one aside as the book opened, it saves nothing until you
-  open a book again.
+  folder or read the save as the book opened, it saves nothing until you open a book again.
 
 ## How sure it is
 **Proved.** The proofs are about the game's rules. They don't rule out a crash or a hang. They also

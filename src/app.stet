@@ -79,7 +79,7 @@ pub fn App.starting_with(take first: Level, seed: u64, saving: Saving = :off(:tu
   App { seed, game: Game.new(first), selected, saving }
 }
 
-// Opens a book afresh, once its damaged save has been set aside.
+// Opens a book afresh, since its save is damaged.
 pub fn App.after_damage(seed: u64) -> App {
   App { ..App.new(seed, :up_to_date), notice: :damaged_save, shows_help: false }
 }

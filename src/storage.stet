@@ -53,6 +53,8 @@ pub type SaveFile {
   // What the file may hold, if only this game has written it since it was read. There's more than
   // one choice only after a write that failed.
   known: List<List<u8>> = [],
+  // What it held instead, if that was damaged and is still to be set aside.
+  damaged: List<u8>? = none,
 }
   claim every method { @seed == old @seed }
 
@@ -101,7 +103,7 @@ pub fn SaveFile.open_book(edit self) -> App {
     return resumed
   }
 
-  @set_aside() catch _ { return App.new(@seed, :off(:not_set_aside)) }
+  @damaged = contents
   App.after_damage(@seed)
 }
 
@@ -113,22 +115,23 @@ fn SaveFile.set_aside(self) {
     io.rename_new(
       @path(),
       "{@folder}/seed-{@seed}.damaged-{number}",
+      durable: false,  // A sync before the rename would leave time for another file to arrive.
     ) catch io.Error { reason: :exists, .. } {
       continue
     }
 
-    return
+    return io.sync(@folder)
   }
 }
 
 // Returns what the file holds, or none if there's no file. Fails if anything else is in its place.
 // The lock doesn't stop the player from copying a save in, or from deleting the lock's own file.
 pub fn SaveFile.check(self) -> List<u8>? {
-  claim if succeeds and result is some(there) { @known.has(there) }
+  claim if succeeds and result is some(there) { @known.has(there) or @damaged == there }
   claim never uses files except [files.read]
 
   found = @read() catch _ { fail Trouble.unreadable }
-  if found is some(there) and not @known.has(there) { fail Trouble.replaced }
+  if found is some(there) and not @known.has(there) and @damaged != there { fail Trouble.replaced }
 
   // A link that leads nowhere reads as missing.
   if found is none and (io.exists(@path()) catch _ { fail Trouble.unreadable }) {
@@ -143,7 +146,18 @@ pub fn SaveFile.write(edit self, saved: Save) {
   // Once a save is written, no earlier one passes for the game's own.
   claim if succeeds { @known.size == 1 and save.decode(@known[0]) == saved }
 
-  found = @check()
+  // It only ever replaces a save of its own, and so never a damaged one.
+  claim before Snapshot.replace_if_unchanged(expected, _, _, _) {
+    if expected.bytes is some(there) { (old @known).has(there) }
+  }
+
+  var found = @check()
+  if found is not none and found == @damaged {
+    @set_aside() catch _ { fail Trouble.not_set_aside }
+    found = none
+  }
+
+  @damaged = none
 
   // A write that fails may still have taken the file's place.
   contents = save.encode(saved)

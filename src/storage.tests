@@ -27,7 +27,7 @@ fn frame(game: HostProcess) -> tui.Frame {
 // Time is simulated, and this is long enough for the game to do all that it's going to.
 fn press(game: HostProcess, keys: Str) -> Text {
   game.type_text(keys)
-  wait(50ms)
+  wait(100ms)
   frame(game).text()
 }
 
@@ -243,9 +243,9 @@ test "a save that's cut short, and then another seed's, are both kept" with scen
 
     other = save_of(7) else panic("it was saved")
     write_file("state/rain/seed-1", other)
-    _ = start_damaged()
-    expect read_file_bytes("state/rain/seed-1.damaged-1") == copy half
-    expect read_file_bytes("state/rain/seed-1.damaged-2") == other and save_of(7) == other
+    finish(start_damaged(), "nq")
+    expect set_aside(1, 1) == copy half
+    expect set_aside(1, 2) == other and save_of(7) == other
   })
 }
 
@@ -260,7 +260,9 @@ test "a save that's empty, garbled or against the rules is kept, and looking mak
   on_machine(() => {
     write_file("state/rain/seed-1", contents)
     finish(start_damaged(), "q")
-    expect read_file_bytes("state/rain/seed-1.damaged-1") == contents and save_of(1) is none
+    expect save_of(1) == contents and set_aside(1, 1) is none
+    finish(start_damaged(), "nq")
+    expect set_aside(1, 1) == contents
   })
 }
 
@@ -275,16 +277,19 @@ test "the message about a damaged save stays until a move, an edit or a turn" wi
   })
 }
 
-test "a damaged save that can't be set aside is left alone for the whole run" with scenarios {
+test "a damaged save that can't be set aside is left alone, until a later try works"
+    with scenarios {
   on_machine(() => {
     write_file("state/rain/seed-1", "garbled")
     main_host().edit_disk(disk => disk.denied = ["state/rain/seed-1.damaged-1"])
-    game = start()
-    main_host().edit_disk(disk => disk.denied = [])
-
-    expect shows_rules(game) and press(game, "\r q").contains(question)
+    game = start_damaged()
+    expect press(game, " q").contains(question)
     expect line(game, 1) == "Seed 1   Not saved: the damaged save can't be set aside"
     expect save_of(1) == copy "garbled".bytes
+
+    main_host().edit_disk(disk => disk.denied = [])
+    finish(game, each("xq", "xnpq", "x>q"))
+    expect set_aside(1, 1) == copy "garbled".bytes and is_won_with(start("--seed 1"), "slept")
   })
 }
 
@@ -1171,5 +1176,40 @@ test "a backup that takes a damaged save's place is left alone" with scenarios {
     expect save_of(2) == backup and set_aside(2, 1) is none
     again = start("--seed 2")
     expect shows(again, "Page 1:") and is_won_with(again, "speckled")
+  })
+}
+
+test "a backup that arrives as a damaged save is being set aside stays in place" with scenarios {
+  on_machine(() => {
+    finish(start(), "\r q")
+    backup = copy_of_save(1)
+    write_file("state/rain/seed-1", "garbled")
+    game = start_damaged()
+    set_disk_fault(:slow(100ms))
+    game.type_text("n")
+    wait(50ms)
+    write_file("state/rain/seed-1", backup)
+    wait(1s)
+    expect save_of(1) == backup and line(game, 1) == "Seed 1   {replaced}"
+    expect set_aside(1, 1) == copy "garbled".bytes
+  })
+}
+
+test "whatever fails at the first change, a damaged save is kept" with scenarios {
+  set_time_limit(120s)
+  on_machine(() => {
+    finish(start(), "\rnq")
+    damaged = copy copy_of_save(1)[..10]
+    main_host().run_function(() => io.save("state/rain/seed-1", damaged))
+    game = start_damaged()
+
+    is_saved = simulate(() => {
+      screen = press(game, " ")
+      game.signal(:kill)
+      screen.contains("This page is won.") and not screen.contains("Not saved")
+    })
+
+    expect (save_of(1) == damaged) != (set_aside(1, 1) == damaged)
+    if is_saved { expect is_won_with(start("--seed 1"), "slept") }
   })
 }
