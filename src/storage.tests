@@ -1213,3 +1213,21 @@ test "whatever fails at the first change, a damaged save is kept" with scenarios
     if is_saved { expect is_won_with(start("--seed 1"), "slept") }
   })
 }
+
+// Building pages takes no simulated time, so a save that's slow to read stands in for that.
+test "the book that's left is free while the next is still opening" with scenarios {
+  on_machine(() => {
+    finish(start("--seed 7"), "\r n nq")
+    (first, second) = (start("--seed 6"), start("--seed 5"))
+    for game in [first, second] { _ = press(game, "\r") }
+
+    set_disk_fault(:stalled("state/rain/seed-7"))
+    ask_for_book(first, ">")
+    ask_for_book(second, ">")
+    expect line(second, 1) == "Seed 6" and line(first, 1) == "Seed 6"
+
+    set_disk_fault(:ok)
+    wait(1s)
+    expect line(first, 1) == "Seed 7" and shows(first, "Page 3:")
+  })
+}
