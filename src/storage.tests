@@ -1231,3 +1231,45 @@ test "the book that's left is free while the next is still opening" with scenari
     expect line(first, 1) == "Seed 7" and shows(first, "Page 3:")
   })
 }
+
+test "however a book is left, and whatever the next holds, only that one is held as it opens"
+    with scenarios {
+  on_machine(() => {
+    (keys, next) = each((">", u64(3)), ("<", u64(1)), (">y", u64(3)), ("<y", u64(1)))
+    match each(0..3) {
+      0 => finish(start("--seed {next}"), "\r q")
+      1 => write_file("state/rain/seed-{next}", "garbled")
+      else => {}
+    }
+
+    game = start("--seed 2")
+    _ = press(game, "\r1")
+    if keys.ends_with("y") { write_file("state/rain/seed-2", "another file") }
+    set_disk_fault(:stalled("state/rain/seed-{next}"))
+    _ = press(game, keys)
+    expect line(game, 1).starts_with("Seed 2")
+    for seed in u64(1)..=3 { expect is_refused(seed) == (seed == next) }
+    set_disk_fault(:ok)
+  })
+}
+
+// term_ui takes back an event that panics, but nothing takes back a lock.
+test "after a panic as books change, the game is in the one book that it holds" with scenarios {
+  on_machine(() => {
+    game = start("--seed 1")
+    _ = press(game, "\r{right}1")
+    first = save_of(1)
+    has_lock = each(true, false)
+    if not has_lock {
+      main_host().edit_disk(disk => disk.denied = ["state/rain/.lock-2"])
+    }
+
+    simulate(only: [:task_panic], () => ask_for_book(game, ">"))
+
+    _ = press(game, "x")
+    is_second = line(game, 1).starts_with("Seed 2")
+    expect is_refused(1) == not is_second and is_refused(2) == (is_second and has_lock)
+    _ = press(game, "n")
+    expect (save_of(1) == first) == is_second and (save_of(2) is not none) == is_refused(2)
+  })
+}
