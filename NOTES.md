@@ -56,7 +56,7 @@
   lower. Seed 0 comes after the largest. They do nothing on the rules.
 - A book that `>` or `<` opens is as `--seed` would open it at that moment, but always skips the rules.
   Opening it saves nothing, and doesn't make it the one that was saved last. The book that was left is
-  free for another window at once.
+  free for another window at once, even while the next is still opening.
 - If the book that `>` or `<` asks for is open in another window, nothing changes and nothing is asked.
   The status line says "Seed 2 is already open in another window.", even on a won page. Any key takes
   that away, unless the window is too small, and also does what it usually does. A message that it

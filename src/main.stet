@@ -7,7 +7,7 @@ import screen_io { ScreenIo }
 import terminal
 import extra/term_ui as ui
 import ./sitting { Reservation, Saves, Sitting }
-import ./storage { HeldLocks, Locks }
+import ./storage { HeldBook, Hold }
 
 // Reword a paragraph so that rain trickles through its spaces to the flowers.
 data Options {
@@ -65,5 +65,5 @@ fn main() -> u8 {
   options = cli.read<Options>("rain") catch e { return cli.report(e) }
   saves = find_saves(options)
   seed = options.seed else saves.last_seed() else default_seed
-  with Locks = HeldLocks.new() { play(saves, seed) }
+  with Hold = HeldBook.new(seed) { play(saves, seed) }
 }

@@ -2,10 +2,9 @@
 import file_changes { Snapshot }
 import io
 import system { Path }
-import extra/term_ui as ui
 import ./app { App }
 import ./save { Trouble }
-import ./storage { Locks, SaveFile }
+import ./storage { Hold, SaveFile }
 import ./view
 
 // Where saves are kept for the whole run, or why none are.
@@ -19,14 +18,24 @@ pub fn Saves.last_seed(self) -> u64? {
 pub type Reservation { saves: Saves, seed: u64, file: SaveFile? = none }
   claim if @file is some(held) { held.seed == @seed and @saves is :kept_in(_) }
 
-// Returns none if the book is still open in another window after `wait`.
+// Frees the book that was held, for this one. Returns none instead, and changes nothing, if it's
+// still open in another window after `wait`.
 pub fn reserve(saves: Saves, seed: u64, wait: Duration) -> Reservation? {
-  :kept_in(folder) = saves else return Reservation { saves, seed }
-  file = SaveFile.lock(folder, seed, wait) catch e {
-    return if e.reason is :busy { none } else { Reservation { saves, seed } }
+  var lock: io.Lock? = none
+  if saves is :kept_in(folder) {
+    lock = storage.lock(folder, seed, wait) catch e {
+      if e.reason is :busy { return none }
+      none
+    }
   }
 
-  Reservation { saves, seed, file }
+  Hold.move_to(seed, lock)
+  Reservation.as_held(saves, seed)
+}
+
+fn Reservation.as_held(saves: Saves, seed: u64) -> Reservation {
+  :kept_in(folder) = saves else return Reservation { saves, seed }
+  Reservation { saves, seed, file: SaveFile.if_held(folder, seed) }
 }
 
 // A book, and the file that it's saved in unless saving is off.
@@ -50,12 +59,19 @@ pub fn Sitting.open(take reservation: Reservation) -> Sitting {
 const time_to_let_go = 100ms
 
 pub fn Sitting.show(edit self) {
+  // A save is only ever written by the window that has its lock.
+  claim before SaveFile.write(file, _) { Hold.has_lock(file.seed) returned true }
+
+  @follow_hold()
+  @play()
+}
+
+fn Sitting.play(edit self) {
   // Changes go into the save of the book that's open, and no other.
   claim before SaveFile.write(file, saved) {
     saved.seed == file.seed and file.seed == old @app.seed
   }
 
-  @release_other_books()
   next_book = view.show(
     edit @app,
     request => {
@@ -84,17 +100,20 @@ fn Sitting.change_book(edit self, seed: u64) {
     return
   }
 
-  self = Sitting.open(reservation)
-  @app.shows_help = false
+  @enter(reservation)
 }
 
-// If an event panics, term_ui goes back to the book that was open before it. So a book that's been
-// left stays locked until the next event, which a timer brings at once unless a key comes first.
-fn Sitting.release_other_books(self) {
-  if not Locks.has_other_than(@app.seed) { return }
-  if ui.every("release", 1ms) { Locks.keep_only(@app.seed) }
-  ui.intercept_keys(_ => {
-    Locks.keep_only(@app.seed)
-    false
-  })
+// If an event panics, term_ui goes back to the book that was open before it. That may be another
+// window's by now, so this goes on into the one that's held.
+fn Sitting.follow_hold(edit self) {
+  seed = Hold.seed()
+  if seed == @app.seed and (@file is none or Hold.has_lock(seed)) { return }
+  @enter(Reservation.as_held(@saves, seed))
+}
+
+fn Sitting.enter(edit self, reservation: Reservation) {
+  proved require identical(reservation.saves, @saves)
+
+  self = Sitting.open(reservation)
+  @app.shows_help = false
 }

@@ -32,19 +32,23 @@ fn record_last_seed(folder: Path, seed: u64) {
   }
 }
 
-// The locks that keep other windows out of this one's books. They're behind a port because term_ui
-// copies the game's state for each event, and a lock can't be copied.
-pub shared port Locks = HeldLocks { add, has_other_than, keep_only }
+// The book that this window has gone to, and the lock that keeps other windows out of it. It's
+// behind a port because term_ui copies the game's state for each event, and a lock can't be copied.
+pub shared port Hold = HeldBook { move_to, seed, has_lock }
 
-pub type HeldLocks { by_seed: Map<u64, io.Lock> }
+// There's room for only one lock, so to go to a book is to free the last. A book that can't be
+// saved has none.
+pub type HeldBook { book: u64, lock: io.Lock? = none }
 
-pub fn HeldLocks.new() -> HeldLocks { HeldLocks { by_seed: Map() } }
+pub fn HeldBook.new(seed: u64) -> HeldBook { HeldBook { book: seed } }
 
-fn HeldLocks.add(edit self, seed: u64, take lock: io.Lock) { @by_seed[seed] = lock }
+fn HeldBook.move_to(edit self, seed: u64, take lock: io.Lock?) {
+  self = HeldBook { book: seed, lock }
+}
 
-fn HeldLocks.has_other_than(self, seed: u64) -> Bool { @by_seed.any((held, _) => held != seed) }
+fn HeldBook.seed(self) -> u64 { @book }
 
-fn HeldLocks.keep_only(edit self, seed: u64) { @by_seed.retain((held, _) => held == seed) }
+fn HeldBook.has_lock(self, seed: u64) -> Bool { @book == seed and @lock is not none }
 
 // One book's save.
 pub type SaveFile {
@@ -72,14 +76,20 @@ pub fn is_busy(folder: Path, seed: u64, wait: Duration) -> Bool {
   }
 }
 
-// Makes the folder if it's missing, and adds the book's lock to Locks. Fails with :busy if the book
-// is still open in another window after `wait`.
-pub fn SaveFile.lock(folder: Path, seed: u64, wait: Duration) -> SaveFile {
-  claim if succeeds { result.seed == seed and io.lock returned _ }
+// Makes the folder if it's missing. Fails with :busy if the book is still open in another window
+// after `wait`.
+pub fn lock(folder: Path, seed: u64, wait: Duration) -> io.Lock {
+  claim if succeeds { io.lock returned _ }
 
   io.make_folders(folder)
-  Locks.add(seed, io.lock(lock_path(folder, seed), wait))
-  SaveFile { folder, seed }
+  io.lock(lock_path(folder, seed), wait)
+}
+
+// Returns none unless this window has the book's lock.
+pub fn SaveFile.if_held(folder: Path, seed: u64) -> SaveFile? {
+  claim if result is some(file) { file.seed == seed and Hold.has_lock(seed) returned true }
+
+  if Hold.has_lock(seed) { SaveFile { folder, seed } } else { none }
 }
 
 fn SaveFile.path(self) -> Path { "{@folder}/seed-{@seed}" }

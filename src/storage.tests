@@ -800,7 +800,7 @@ test "whatever fails as books change, a game that's saved holds its own book and
     _ = press(game, "\r{right}1")
     first = save_of(1)
 
-    // Both books are held during the change, so it has to be over before the locks are checked.
+    // The lock moves before the screen does, so the change has to be over before they're compared.
     sim.set_max_delay(20ms)
     simulate(() => {
       game.type_text(">")
@@ -1236,11 +1236,8 @@ test "however a book is left, and whatever the next holds, only that one is held
     with scenarios {
   on_machine(() => {
     (keys, next) = each((">", u64(3)), ("<", u64(1)), (">y", u64(3)), ("<y", u64(1)))
-    match each(0..3) {
-      0 => finish(start("--seed {next}"), "\r q")
-      1 => write_file("state/rain/seed-{next}", "garbled")
-      else => {}
-    }
+    finish(start("--seed {next}"), "\r q")
+    if each(false, true) { write_file("state/rain/seed-{next}", "garbled") }
 
     game = start("--seed 2")
     _ = press(game, "\r1")
