@@ -1270,3 +1270,31 @@ test "after a panic as books change, the game is in the one book that it holds" 
     expect (save_of(1) == first) == is_second and (save_of(2) is not none) == is_refused(2)
   })
 }
+
+// Sends a key as a terminal does while it's held down.
+fn hold(game: HostProcess, keys: Str, times: Int, period: Duration = 33ms) {
+  for _ in 0..times {
+    game.type_text(keys)
+    wait(period)
+  }
+}
+
+test "once > is let go against a busy book, nothing more happens" with scenarios {
+  on_machine(() => {
+    game = start()
+    _ = press(game, "\r")
+    other = start("--seed 2")
+    hold(game, ">", 90)
+    if each(true, false) {
+      game.type_text("\x03")
+      expect game.wait_for_exit(500ms) == 130
+    } else {
+      wait(1s)
+      finish(other, "q")
+      wait(1s)
+      expect line(game, 1) == "Seed 1"
+      _ = press(game, ">")
+      expect line(game, 1) == "Seed 2"
+    }
+  })
+}
