@@ -1298,3 +1298,49 @@ test "once > is let go against a busy book, nothing more happens" with scenarios
     }
   })
 }
+
+type Directions = List<Bool> where 1 <= it.size <= 50
+
+// With the fakes' own delays turned off, time passes only if the game waits for something.
+test "no refusal waits, whichever books are asked for and whatever there is to lose" (
+  is_higher: Directions,
+) with scenarios {
+  set_time_limit(120s)
+  on_machine(() => {
+    for seed in [0, 2] { _ = start("--seed {seed}") }
+    state = each("saved", "replaced", "unreadable")
+    if state == "unreadable" {
+      main_host().run_function(() => io.make_folders("state/rain/seed-1"))
+    }
+
+    game = start("--seed 1")
+    _ = press(game, "\r ")
+    if state == "replaced" { write_file("state/rain/seed-1", "another file") }
+
+    sim.set_max_delay(0ms)
+    game.type_text(is_higher.map(is_up => if is_up { ">" } else { "<" }).join(""))
+    wait(1ms)
+    wanted = if is_higher.last() == true { 2 } else { 0 }
+    expect status(game) == "Seed {wanted} is already open in another window."
+    game.type_text("\x03")
+    expect game.wait_for_exit(1ms) == 130
+  })
+}
+
+// A window that's about to ask its question takes the lock like this, to see if the book is free.
+test "a book isn't refused just because another window is looking to see if it's free"
+    with scenarios {
+  on_machine(() => {
+    finish(start("--seed 2"), "q")
+    game = start("--seed 1")
+    _ = press(game, "\r")
+    main_host().run_function(() => {
+      _look = io.lock("state/rain/.lock-2", shared: true)
+      game.type_text(">")
+      wait(50ms)
+    })
+
+    wait(1s)
+    expect line(game, 1) == "Seed 2"
+  })
+}
