@@ -57,10 +57,11 @@
 - A book that `>` or `<` opens is as `--seed` would open it at that moment, but always skips the rules.
   Opening it saves nothing, and doesn't make it the one that was saved last. The book that was left is
   free for another window at once, even while the next is still opening.
-- If the book that `>` or `<` asks for is open in another window, nothing changes and nothing is asked.
-  The status line says "Seed 2 is already open in another window.", even on a won page. Any key takes
-  that away, unless the window is too small, and also does what it usually does. A message that it
-  covered is still there.
+- If the book that `>` or `<` asks for is open in another window, I stay where I am and nothing is
+  asked. The game doesn't wait for that window, so refusals keep up with a key that's held. The status
+  line says "Seed 2 is already open in another window.", even on a won page. Any key takes that away,
+  unless the window is too small, and also does what it usually does. A message that it covered is
+  still there.
 - With something to lose, `>` and `<` ask "Change books and lose your progress?". The other book isn't
   read or held until the answer, so another window may get to it first.
 - A question takes the place of a page's status line, of the last line of the rules, or of "The window

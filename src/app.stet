@@ -346,7 +346,7 @@ pub fn App.try_to_leave(edit self, exit: Exit) -> Bool {
   @question is none
 }
 
-pub fn App.has_something_to_lose(self) -> Bool {
+fn App.has_something_to_lose(self) -> Bool {
   has_progress =
     not @solved.is_empty() or @game.can_undo() or @shelved.any((_, left) => left.can_undo())
   has_progress and @saving is not :up_to_date

@@ -54,8 +54,8 @@ pub fn Sitting.open(take reservation: Reservation) -> Sitting {
   Sitting { app: held.open_book(), saves, file: held }
 }
 
-// The screen is frozen while it waits for another window to let go of a book, so it doesn't wait
-// for long.
+// Another window may have a free book's lock for a moment, to see if it's busy. The screen is
+// frozen meanwhile, so this doesn't wait for long.
 const time_to_let_go = 100ms
 
 pub fn Sitting.show(edit self) {
@@ -81,7 +81,7 @@ fn Sitting.play(edit self) {
         :check => _ = file.check()
       }
     },
-    seed => @saves is :kept_in(folder) and storage.is_busy(folder, seed, time_to_let_go),
+    seed => @saves is :kept_in(folder) and storage.is_busy(folder, seed),
   )
 
   if next_book is some(seed) { @change_book(seed) }

@@ -65,11 +65,16 @@ pub type SaveFile {
 // The lock has a file of its own, since each write puts a new file in the save's place.
 fn lock_path(folder: Path, seed: u64) -> Path { "{folder}/.lock-{seed}" }
 
-// Returns true if another window still has the book open after `wait`. This makes no file, and
-// keeps no lock.
-pub fn is_busy(folder: Path, seed: u64, wait: Duration) -> Bool {
+// Returns true if another window has the book open. This makes no file, and keeps no lock. It looks
+// with a shared one, so two windows that look together don't take each other for the book's holder.
+pub fn is_busy(folder: Path, seed: u64) -> Bool {
+  claim before io.lock(_, wait, _) { wait == 0s }  // A key that's held asks again and again.
+
   {
-    if io.exists(lock_path(folder, seed)) { _lock = io.lock(lock_path(folder, seed), wait) }
+    if io.exists(lock_path(folder, seed)) {
+      _lock = io.lock(lock_path(folder, seed), 0s, shared: true)
+    }
+
     false
   } catch e {
     e.reason is :busy

@@ -55,8 +55,8 @@ pub fn show(edit app: App, ask_file: fn(Request) fails Trouble, is_busy: fn(u64)
       if not app.shows_help and chosen_book(app) is some(seed) {
         app.save_before_leaving(ask_file)
 
-        // There's no use in asking her about a book that she can't have.
-        if app.has_something_to_lose() and is_busy(seed) {
+        // A book that she can't have is refused at once, with no question.
+        if is_busy(seed) {
           app.busy_seed = seed
         } else if app.try_to_leave(:book(seed)) {
           next_book = seed

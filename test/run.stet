@@ -95,6 +95,14 @@ fn change_books_in_two_windows() {
   var second = Window.open()
   second.press("", "Seed 1")
   second.press(">", "Seed 2 is already open in another window.")
+
+  // This is ten seconds of a held key.
+  began = Clock.monotonic()
+  second.press("{">".repeat(300)}?", "Press Enter to play")
+  each_key = (Clock.monotonic() - began) / 300
+  if each_key > 20ms { panic("a refusal took {each_key}") }
+  second.press("\r", "Seed 1")
+
   first.press(">".repeat(300), "Seed 302")
   second.press(">1", "This page is won.")
   first.quit()
