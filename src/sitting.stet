@@ -1,5 +1,4 @@
 // The book that's open in this window, together with its save.
-import file_changes { Snapshot }
 import io
 import system { Path }
 import ./app { App }
@@ -93,7 +92,7 @@ fn Sitting.change_book(edit self, seed: u64) {
     or (@app.busy_seed == seed and @app.is_same_game(old @app))
 
   // Opening a book is only looking.
-  claim io.save never called and Snapshot.replace_if_unchanged never called
+  claim never uses files except [files.read, io.make_folders, io.lock]
 
   reservation = reserve(@saves, seed, time_to_let_go) else {
     @app.busy_seed = seed

@@ -166,6 +166,14 @@ pub fn SaveFile.write(edit self, saved: Save) {
     if expected.bytes is some(there) { (old @known).has(there) }
   }
 
+  claim never uses files except [
+    files.read,
+    io.make_folders,
+    Snapshot.replace_if_unchanged,
+    SaveFile.set_aside,
+    record_last_seed,
+  ]
+
   var found = @check()
   if found is not none and found == @damaged {
     @set_aside() catch _ { fail Trouble.not_set_aside }

@@ -1271,20 +1271,16 @@ test "after a panic as books change, the game is in the one book that it holds" 
   })
 }
 
-// Sends a key as a terminal does while it's held down.
-fn hold(game: HostProcess, keys: Str, times: Int, period: Duration = 33ms) {
-  for _ in 0..times {
-    game.type_text(keys)
-    wait(period)
-  }
-}
-
 test "once > is let go against a busy book, nothing more happens" with scenarios {
   on_machine(() => {
     game = start()
     _ = press(game, "\r")
     other = start("--seed 2")
-    hold(game, ">", 90)
+    for _ in 0..90 {
+      game.type_text(">")
+      wait(33ms)
+    }
+
     if each(true, false) {
       game.type_text("\x03")
       expect game.wait_for_exit(500ms) == 130
@@ -1327,7 +1323,7 @@ test "no refusal waits, whichever books are asked for and whatever there is to l
   })
 }
 
-// A window that's about to ask its question takes the lock like this, to see if the book is free.
+// A window takes the lock like this at > or <, to see if the book is free.
 test "a book isn't refused just because another window is looking to see if it's free"
     with scenarios {
   on_machine(() => {
