@@ -1,9 +1,9 @@
 # Notes
 
 ## Open questions
-- Should `>` and `<` throw away progress that's "Not saved"? The ticket says that they end the game
-  "there and then", but rule 7 forbids that when there's something to lose. So for now, in just that
-  case, they ask first, as q does.
+- Should a save that's a link to another file in the same folder go unread, as other links do? The
+  ticket says both that a link is "neither read nor written" and that links stay as they behave today,
+  and such a link is read today. So for now it still is, and README.md gives the exception.
 
 ## What must always hold
 1. Water moves only through spaces, one line at a time, directly or diagonally down.
@@ -68,7 +68,7 @@
   is too small". In a narrow window it wraps, and as much shows as fits.
 - At a question, y or Y quits with status 0, or changes books. Any other key, even q, `>` or `<`, only
   takes the question away. Resizing, pasting and Ctrl-Z, which still suspends, leave it up.
-- Ctrl-C and signals end the game at once, with or without the question.
+- Ctrl-C and signals end the game without asking, even while a question is up.
 - Every seed keeps its puzzles, from one version to the next.
 - A key that changes the stars, the open page or a page's words is saved before the screen shows it.
   No other key writes anything, except that q, `>` and `<` try a failed save again. Ctrl-C and y
@@ -92,10 +92,9 @@
   one that's refused, and that counts as a write that fails. Any older copy that differs from what
   the game last saved is something else. A book that opened afresh and hasn't been changed has
   nothing to try again, so it still gets no save.
-- Deleting the folder lets a second window into a book that's open. Once one of the two has saved,
-  the other is "Not saved".
+- If deleting a lock has let two windows into one book, then once one has saved, the other is "Not
+  saved" at its next change, q, `>` or `<`.
 - Without `--seed`, the book that was saved last opens even if its file has been deleted, and so
   starts over. If it's open in another window, the game says so, and doesn't pick another.
-- The game never saves through a link. A write fails if `seed-N` is one.
 - `--no-save` lasts for the whole run. Each book opens afresh, even one that was played earlier in the
   run, and the game neither keeps anyone out of a book nor is kept out.

@@ -64,6 +64,15 @@ for each book that's been opened. The tests use folders of their own, and never 
 - If the game can't save, you can still play, and "Not saved" follows the seed, with the reason.
   After a write fails, it tries again at every change and at q, `>` and `<`. If it couldn't use the
   folder or read the save as the book opened, it saves nothing until you open a book again.
+- If another file takes the save's place while its book is open, even an older copy, that file is left
+  alone. The game becomes "Not saved" at your next change, q, `>` or `<`.
+
+## Limits
+- Deleting a `.lock-N` file, or the folder, while a game runs can let two windows into one book.
+- A save that's a link is neither read nor written. The one exception is that a link to another file in
+  the folder of saves is read.
+- Ctrl-C and signals can be held up by a page or book that's opening, a slow disk, a stalled terminal
+  or, for Ctrl-C, a paste that never ends.
 
 ## How sure it is
 **Proved.** The proofs are about the game's rules. They don't rule out a crash or a hang. They also
@@ -96,18 +105,24 @@ Playing (src/puzzle.stet, game.stet and app.stet)
   page, round the end of the book.
 - Every page is built from its book's seed. That another seed gives other puzzles is only tested.
 
-Saving and changing books (src/app.stet, game.stet, save.stet and sitting.stet)
+Saving and changing books (src/app.stet, game.stet, save.stet, sitting.stet and storage.stet)
 - Unless saving is off, any change to your stars, your open page or a page's words marks the book as
   needing a save. That the save is then written, before the screen shows the change, is only tested.
 - A save holds the book's seed, open page, stars and every move. If the game accepts the save, you
   get back exactly those, with the same words and undo history. That it always accepts its own saves
   is only tested.
 - Before you quit or change books, you're asked exactly when the game is "Not saved" and you have a
-  star or something to undo. Staying changes nothing. That a failed save always makes the game "Not
-  saved" is only tested.
+  star or something to undo. Staying changes nothing. That a failed save, or something else in the
+  save's place, always makes the game "Not saved" is only tested.
+- A write only ever sets out to replace a save that the game has on record as its own, and once it
+  succeeds, no earlier save is on that record. What else goes on the record, and that any other file
+  is really left alone, is only tested.
+- The game writes a save only after finding that it has that book's lock. That the lock keeps other
+  windows out is only tested.
 - Changing books opens the seed that you asked for, with that seed's puzzles, and skips the rules.
-  Or else it reports that book as open elsewhere, and leaves your game as it was. Whether it's really
-  open elsewhere is only tested. Opening a book doesn't save it.
+  Or else it reports that book as open elsewhere, and leaves your game as it was. That's for a book
+  that looked free when you pressed the key. Refusing one that didn't, and whether it's really open
+  elsewhere, are only tested. Opening a book doesn't save it, or set a damaged save aside.
 - After you change books, you should see that book's progress alone, and your changes should go into
   its save alone. Just part of that is proved: each save that's written is marked with the open
   book's seed. That the right file is read and written is only tested.
@@ -123,9 +138,11 @@ proved that these checks let no bad page through (src/level.stet, builder.stet a
   a fork has one, and that the inkwell rules out a wording that would otherwise win.
 - All that touches a file: where saves go, which book opens, the lock, `--no-save`, noticing damage and
   setting it aside, and that one book never changes another's save. That includes keeping two windows
-  out of one book as they change books, and freeing the one that's left. The real main runs on a
-  simulated machine, with races, kills, power cuts and a failing disk (src/storage.tests). The built
-  program is timed with 10,000 steps to undo, and changes books in two windows (test/run.stet).
+  out of one book as they change books, freeing the one that's left before the next opens, and
+  refusing a busy one without a wait. The real main runs on a simulated machine, with races, kills,
+  power cuts, a failing disk, and saves that are replaced, damaged or deleted during play
+  (src/storage.tests). The built program is timed with 10,000 steps to undo and with a held `>`, and
+  changes books in two windows (test/run.stet).
 - Which key does what, where the arrows go, and that no key changes a page that's out of sight. That
   includes which seed `--seed`, `>` and `<` ask for, that only y or Y confirms a question, and that
   only Ctrl-C skips one. One test wins all twelve pages by keys.
