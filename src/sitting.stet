@@ -61,7 +61,7 @@ pub fn Sitting.show(edit self) {
   // A save is only ever written by the window that has its lock.
   claim before SaveFile.write(file, _) { Hold.has_lock(file.seed) returned true }
 
-  @follow_hold()
+  @recover_hold()
   @play()
 }
 
@@ -102,12 +102,16 @@ fn Sitting.change_book(edit self, seed: u64) {
   @enter(reservation)
 }
 
-// If an event panics, term_ui goes back to the book that was open before it. That may be another
-// window's by now, so this goes on into the one that's held.
-fn Sitting.follow_hold(edit self) {
-  seed = Hold.seed()
-  if seed == @app.seed and (@file is none or Hold.has_lock(seed)) { return }
-  @enter(Reservation.as_held(@saves, seed))
+// If an event panics, term_ui goes back to the book that was open before it, which may have been
+// freed. So this takes that book again, or if it's too late for that, opens the one that's held.
+fn Sitting.recover_hold(edit self) {
+  if @is_held() { return }
+  _ = reserve(@saves, @app.seed, time_to_let_go)
+  if not @is_held() { @enter(Reservation.as_held(@saves, Hold.seed())) }
+}
+
+fn Sitting.is_held(self) -> Bool {
+  Hold.seed() == @app.seed and (@file is none or Hold.has_lock(@app.seed))
 }
 
 fn Sitting.enter(edit self, reservation: Reservation) {

@@ -1261,7 +1261,11 @@ test "after a panic as books change, the game is in the one book that it holds" 
       main_host().edit_disk(disk => disk.denied = ["state/rain/.lock-2"])
     }
 
-    simulate(only: [:task_panic], () => ask_for_book(game, ">"))
+    sim.set_max_delay(20ms)
+    simulate(only: [:task_panic], () => {
+      game.type_text(">")
+      wait(2s)
+    })
 
     _ = press(game, "x")
     is_second = line(game, 1).starts_with("Seed 2")
@@ -1338,5 +1342,35 @@ test "a book isn't refused just because another window is looking to see if it's
 
     wait(1s)
     expect line(game, 1) == "Seed 2"
+  })
+}
+
+// The first read is the look at the save that's being left, and the second opens the next.
+fn panic_as_next_book_opens(game: HostProcess) {
+  simulate(replay: "task_panic(Fs.read, 2)", () => {
+    game.type_text(">")
+    wait(1s)
+  })
+}
+
+// If it tried again, a book that always panics would leave the window stuck.
+test "a panic as a book opens leaves the game where it was" with scenarios {
+  on_machine(() => {
+    game = start("--seed 1")
+    _ = press(game, "\r{right}1")
+    panic_as_next_book_opens(game)
+    expect line(game, 1) == "Seed 1" and has_word(game, "thimble")
+    expect is_refused(1) and not is_refused(2)
+  })
+}
+
+test "if another window has taken that book by then, the game goes on to the next" with scenarios {
+  on_machine(() => {
+    game = start("--seed 1")
+    _ = press(game, "\r{right}1")
+    waiting = start("--seed 1")
+    panic_as_next_book_opens(game)
+    expect line(waiting, 1) == "Seed 1" and has_word(waiting, "thimble")
+    expect line(game, 1) == "Seed 2" and is_refused(2)
   })
 }
