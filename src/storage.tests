@@ -2,66 +2,19 @@
 import file_details
 import sim
 import server/scenarios {
-  CommandResult, HostProcess, run_command, main_host, read_file_bytes, remove_file, set_disk_fault,
-  start_command, wait, write_file,
+  HostProcess, main_host, read_file_bytes, remove_file, run_command, set_disk_fault, start_command,
+  wait, write_file,
 }
-import extra/tui
-import ./cells
-import ./main
+import ./machine {
+  all_files, copy_of_save, damage_message, finish, is_refused, on_machine, press, refusal, replaced,
+  save_of, second_is_busy, set_aside, start, start_damaged,
+}
 import ./save { SavedPage }
 import ./scene as picture
-
-const right = "\x1b[C"
-const question = "Quit and lose your progress?"
-
-fn on_machine(settings: [Str] = ["XDG_STATE_HOME=state"], scene: fn()) {
-  scenarios.run(main.main, autostart: false, settings: settings, scene)
+import ./screen {
+  book_question, has_star, has_word, is_won_with, left, line, quit_question, right, selected, shows,
+  shows_rules, status, underlined,
 }
-
-fn frame(game: HostProcess) -> tui.Frame {
-  var pane = tui.Pane.new(78, 22, 0)
-  _ = pane.push(game.terminal_output().bytes)
-  pane.frame(0)
-}
-
-// Time is simulated, and this is long enough for the game to do all that it's going to.
-fn press(game: HostProcess, keys: Str) -> Text {
-  game.type_text(keys)
-  wait(100ms)
-  frame(game).text()
-}
-
-fn start(arguments: Str = "") -> HostProcess {
-  game = start_command(arguments, has_terminal: true)
-  game.resize(78, 22)
-  wait(50ms)
-  game
-}
-
-fn line(game: HostProcess, row: Size) -> Text { frame(game).text().lines()[row] }
-
-fn status(game: HostProcess) -> Text { line(game, 18) }
-
-fn shows(game: HostProcess, text: Str) -> Bool { frame(game).text().contains(text) }
-
-fn shows_rules(game: HostProcess) -> Bool { shows(game, "Press Enter to play") }
-
-// The bank lists its words too, so this looks only at the paragraph's.
-fn has_word(game: HostProcess, word: Str) -> Bool {
-  cells.styled(frame(game), style => style.underline).has(word)
-}
-
-fn has_star(game: HostProcess) -> Bool { line(game, 0).contains("* · ·") }
-
-// Types the keys, the last of which has to end the game with status 0.
-fn finish(game: HostProcess, keys: Str) {
-  game.type_text(keys)
-  expect game.wait_for_exit(1s) == 0
-}
-
-fn all_files() -> Map<Text, List<u8>> { main_host().edit_disk(disk => copy disk.files) }
-
-fn save_of(seed: u64) -> List<u8>? { read_file_bytes("state/rain/seed-{seed}") }
 
 test "a book reopens on its page, with its stars and its locked pages" with scenarios {
   on_machine(() => {
@@ -69,7 +22,7 @@ test "a book reopens on its page, with its stars and its locked pages" with scen
 
     game = start()
     expect shows(game, "Page 2:") and line(game, 1) == "Seed 1" and has_star(game)
-    expect cells.styled(frame(game), style => style.reverse and style.underline) == ["mole"]
+    expect selected(game) == ["mole"]
     _ = press(game, "p0")
     expect has_word(game, "slept") and shows(game, "This page is won.")
     finish(game, "uq")
@@ -127,7 +80,7 @@ test "with no folder to use, the game plays, says that it isn't saved, and asks 
     _ = press(game, "\r")
     expect line(game, 1) == "Seed 1   Not saved: the folder for saves can't be used"
     finish(game, "q")
-    expect press(start(), "\r q").contains(question)
+    expect press(start(), "\r q").contains(quit_question)
   })
 }
 
@@ -139,7 +92,7 @@ test "a save that can't be read is left alone for the whole run" with scenarios 
     game = start()
     main_host().edit_disk(disk => disk.denied = [])
 
-    expect shows_rules(game) and press(game, "\r{right}1q").contains(question)
+    expect shows_rules(game) and press(game, "\r{right}1q").contains(quit_question)
     expect line(game, 1) == "Seed 1   Not saved: the save can't be read" and not has_star(game)
     finish(game, "y")
     expect save_of(1) == before
@@ -154,7 +107,7 @@ test "a write that fails leaves the last good save, and is tried again at a chan
     set_disk_fault(:full)
     _ = press(first, "0")
     expect has_word(first, "kite") and line(first, 1) == "Seed 1   Not saved: the disk is full"
-    expect press(first, "q").contains(question)
+    expect press(first, "q").contains(quit_question)
 
     set_disk_fault(:ok)
     keys = each("y", "xq", "xnp")
@@ -176,14 +129,12 @@ test "a write that fails leaves the last good save, and is tried again at a chan
   })
 }
 
-const already_open = "rain: seed 1 is already open in another window\n"
-
 test "a book is open in one window at a time, until its game ends" with scenarios {
   on_machine(() => {
     first = start()
     _ = press(first, "\r ")
     before = all_files()
-    expect run_command("--seed 1") == CommandResult { exit_code: 1, stderr: already_open }
+    expect is_refused(1)
     expect all_files() == before
 
     other = start("--seed 7")
@@ -200,7 +151,7 @@ test "a book is held even before it has a save, and while its game is suspended"
   on_machine(() => {
     _ = press(start(), each("", "\r \x1a"))
     second = start("--seed 1")
-    expect second.wait_for_exit(1s) == 1 and second.stderr() == already_open
+    expect second.wait_for_exit(1s) == 1 and second.stderr() == refusal(1)
   })
 }
 
@@ -222,26 +173,17 @@ test "of several games that start together, each book gets one, and keeps its ow
   })
 }
 
-const damage_message = "This book's save was damaged, so it starts afresh. The old file is kept."
-
-fn start_damaged() -> HostProcess {
-  game = start("--seed 1")
-  expect shows(game, "Page 1:") and has_word(game, "wept") and not has_star(game)
-  expect status(game) == damage_message and line(game, 1) == "Seed 1"
-  game
-}
-
 test "a save that's cut short, and then another seed's, are both kept" with scenarios {
   on_machine(() => {
     finish(start("--seed 7"), "\r2q")
     finish(start("--seed 1"), "\r q")
-    whole = save_of(1) else panic("it was saved")
+    whole = copy_of_save(1)
     half = whole[..whole.size / 2]
     write_file("state/rain/seed-1", half)
     finish(start_damaged(), " q")
     expect save_of(1) == whole
 
-    other = save_of(7) else panic("it was saved")
+    other = copy_of_save(7)
     write_file("state/rain/seed-1", other)
     finish(start_damaged(), "nq")
     expect set_aside(1, 1) == copy half
@@ -283,7 +225,7 @@ test "a damaged save that can't be set aside is left alone, until a later try wo
     write_file("state/rain/seed-1", "garbled")
     main_host().edit_disk(disk => disk.denied = ["state/rain/seed-1.damaged-1"])
     game = start_damaged()
-    expect press(game, " q").contains(question)
+    expect press(game, " q").contains(quit_question)
     expect line(game, 1) == "Seed 1   Not saved: the damaged save can't be set aside"
     expect save_of(1) == copy "garbled".bytes
 
@@ -349,7 +291,7 @@ test "seed 1 opens if there's no telling which book was last" with scenarios {
 test "a book is saved even if there's no room left to say that it was last" with scenarios {
   on_machine(() => {
     finish(start("--seed 7"), "\rnq")
-    size = (save_of(7) else panic("it was saved")).size
+    size = copy_of_save(7).size
     game = start("--seed 1")
     main_host().edit_disk(disk => disk.free_bytes = size)
     expect press(game, "\rn").contains("Seed 1\n")
@@ -367,7 +309,7 @@ test "--no-save starts afresh, asks as it quits, and changes nothing in the fold
     expect shows_rules(game)
     _ = press(game, "\r")
     expect line(game, 1) == "Seed {seed}   Not saved: saving is turned off" and not has_star(game)
-    expect press(game, "{win}q").contains(question)
+    expect press(game, "{win}q").contains(quit_question)
     finish(game, "y")
     expect all_files() == before
   })
@@ -388,14 +330,14 @@ test "--no-save makes no folder, and neither is kept out of a book nor keeps any
 test "a save that's copied in while its book is open isn't replaced" with scenarios {
   on_machine(() => {
     finish(start(), "\r q")
-    backup = save_of(1) else panic("it was saved")
+    backup = copy_of_save(1)
     remove_file("state/rain/seed-1")
     game = start()
     _ = press(game, each("\r", "\rnp"))
     write_file("state/rain/seed-1", backup)
 
-    expect press(game, "{right}1q").contains(question) and save_of(1) == backup
-    expect line(game, 1) == "Seed 1   Not saved: another file is in the save's place"
+    expect press(game, "{right}1q").contains(quit_question) and save_of(1) == backup
+    expect line(game, 1) == "Seed 1   {replaced}"
     remove_file("state/rain/seed-1")
     finish(game, "xq")
     expect has_word(start(), "thimble")
@@ -452,11 +394,11 @@ test "whatever fails, a book reopens no earlier than its last screen that was sa
     simulate(() => {
       game = start("--seed 1")
       for done, keys in steps {
-        screen = press(game, keys)
+        shown = press(game, keys)
 
         // A key is lost if the game has died, or if term_ui took it back after a panic.
         if steps_shown(game) != done + 1 { break }
-        if not screen.contains("Not saved") { seen_saved = done + 1 }
+        if not shown.contains("Not saved") { seen_saved = done + 1 }
       }
 
       game.signal(:kill)
@@ -491,23 +433,8 @@ test "a link can't lead one book's writes into another's save" with scenarios {
   })
 }
 
-fn selected(game: HostProcess) -> List<Text> {
-  cells.styled(frame(game), style => style.reverse and style.underline)
-}
-
 fn is_at(game: HostProcess, seed: u64, page: Size, word: Str) -> Bool {
   line(game, 1) == "Seed {seed}" and shows(game, "Page {page}:") and selected(game) == ["{word}"]
-}
-
-fn is_won_with(game: HostProcess, word: Str) -> Bool {
-  has_word(game, word) and has_star(game) and shows(game, "This page is won.")
-}
-
-fn is_refused(seed: u64) -> Bool {
-  run_command("--seed {seed}") == CommandResult {
-    exit_code: 1,
-    stderr: "rain: seed {seed} is already open in another window\n",
-  }
 }
 
 test "> and < open the next book and the one before, but not from the rules" with scenarios {
@@ -634,9 +561,6 @@ test "--no-save lasts from book to book" with scenarios {
   })
 }
 
-const book_question =
-  "Change books and lose your progress? Press y to go, or any other key to stay."
-
 test "changing books tries a failed save again, and asks if there's still something to lose"
     with scenarios {
   on_machine(() => {
@@ -658,14 +582,6 @@ test "changing books tries a failed save again, and asks if there's still someth
   })
 }
 
-const second_is_busy = "Seed 2 is already open in another window."
-
-// This leaves time for the game to wait for another window.
-fn ask_for_book(game: HostProcess, keys: Str) {
-  game.type_text(keys)
-  wait(200ms)
-}
-
 test "a book that's open in another window is refused, and the one that's left is free"
     with scenarios {
   on_machine(() => {
@@ -673,10 +589,10 @@ test "a book that's open in another window is refused, and the one that's left i
     _ = press(first, "\r ")
     second = start("--seed 2")
     _ = press(second, "\r")
-    ask_for_book(first, ">")
+    _ = press(first, ">")
     expect line(first, 1) == "Seed 1" and is_won_with(first, "slept")
     expect status(first) == second_is_busy
-    _ = press(first, "\x1b[D")
+    _ = press(first, left)
     expect status(first) == "Every flower is watered, and the ink is dry! Press Enter to go on."
     expect is_refused(1)
 
@@ -693,7 +609,7 @@ test "a refusal keeps the selection and the saving, and comes again at each try"
     game = start("--seed 1")
     _ = press(game, "\r{right}")
     for _ in 0..2 {
-      ask_for_book(game, ">")
+      _ = press(game, ">")
       wait(2s)
       expect is_at(game, 1, 1, "kite") and status(game) == second_is_busy
     }
@@ -713,7 +629,8 @@ test "a busy book isn't asked about, and one that's taken during the question lo
     if is_asked { expect press(game, ">").contains(book_question) }
     expect shows_rules(start("--seed 2"))
 
-    ask_for_book(game, if is_asked { "y" } else { ">" })
+    _ = press(game, if is_asked { "y" } else { ">" })
+    if is_asked { wait(100ms) }  // The book looked free, so the game waits a moment for it.
     expect status(game) == second_is_busy and selected(game) == ["thimble"]
     _ = press(game, "u")
     expect selected(game) == ["kite"] and line(game, 1).starts_with("Seed 1   Not saved")
@@ -722,8 +639,6 @@ test "a busy book isn't asked about, and one that's taken during the question lo
 
 type Deed = higher | lower | swap | undo | turn
 type Deeds = List<(Bool, Deed)> where it.size <= 16
-
-fn underlined(drawn: tui.Frame) -> List<Text> { cells.styled(drawn, style => style.underline) }
 
 // In the model, each book is only ever played by itself, and has no file.
 test "two windows that go from book to book never share one, or mix two up" (deeds: Deeds)
@@ -740,7 +655,7 @@ test "two windows that go from book to book never share one, or mix two up" (dee
       match deed {
         :higher | :lower => {
           (key, wanted) = if deed is :higher { (">", seed +% 1) } else { ("<", seed -% 1) }
-          ask_for_book(games[at], key)
+          _ = press(games[at], key)
           expect shows(games[at], "is already open") == (wanted == seeds[other])
           if wanted != seeds[other] { seeds[at] = wanted }
         }
@@ -762,7 +677,7 @@ test "two windows that go from book to book never share one, or mix two up" (dee
       now = seeds[at]
       shown = books.get_or_insert_by(now, () => App.new(now, :up_to_date))
       expect line(games[at], 1) == "Seed {now}" and shows(games[at], "Page {shown.page + 1}:")
-      expect underlined(frame(games[at])) == underlined(picture.draw(shown.game, shown.selected, 0))
+      expect underlined(games[at]) == underlined(picture.draw(shown.game, shown.selected, 0))
       expect line(games[at], 0).count("*") == shown.solved.size
     }
 
@@ -822,10 +737,6 @@ test "whatever fails as books change, a game that's saved holds its own book and
     expect line(reopened, 1) == "Seed 2" and has_star(reopened)
   })
 }
-
-const replaced = "Not saved: another file is in the save's place"
-
-fn copy_of_save(seed: u64) -> List<u8> { save_of(seed) else panic("it was saved") }
 
 test "a backup from just one change ago isn't replaced" with scenarios {
   on_machine(() => {
@@ -892,16 +803,16 @@ fn Watched.expect_write(edit self, before: List<u8>?, contents: List<u8>) {
   }
 
   // A rename takes no room, so it works on a full disk.
-  var left = before
+  var remaining = before
   if @damaged.take() is some(damaged) and before == damaged {
     @set_aside.push(damaged)
-    left = none
+    remaining = none
   }
 
   if @is_full {
     @trouble = :disk_full
     @own.push(contents)
-    expect save_of(1) == left
+    expect save_of(1) == remaining
   } else {
     @trouble = none
     @own = [contents]
@@ -1064,11 +975,11 @@ test "q and > ask if an older copy has taken the save's place" with scenarios {
     game = start()
     _ = press(game, "\r{right}1")
     older = copy_of_save(1)
-    _ = press(game, "u\x1b[D ")
+    _ = press(game, "u{left} ")
     expect is_won_with(game, "slept")
     write_file("state/rain/seed-1", older)
 
-    expect press(game, "q").contains(question) and line(game, 1) == "Seed 1   {replaced}"
+    expect press(game, "q").contains(quit_question) and line(game, 1) == "Seed 1   {replaced}"
     expect press(game, "x>").contains(book_question)
     _ = press(game, "x")
     expect save_of(1) == older
@@ -1122,19 +1033,15 @@ test "a file that comes and goes while a book is only looked at leaves it with n
     _ = start("--seed 2")
     game = start("--seed 1")
     write_file("state/rain/seed-1", "another file")
-    ask_for_book(game, "\r>")
+    _ = press(game, "\r>")
     expect line(game, 1) == "Seed 1   {replaced}" and status(game) == second_is_busy
 
     remove_file("state/rain/seed-1")
-    ask_for_book(game, ">")
+    _ = press(game, ">")
     expect line(game, 1) == "Seed 1"
     finish(game, "q")
     expect save_of(1) is none
   })
-}
-
-fn set_aside(seed: u64, number: Int) -> List<u8>? {
-  read_file_bytes("state/rain/seed-{seed}.damaged-{number}")
 }
 
 test "a damaged save stays, and gives its message, until the first change" with scenarios {
@@ -1204,9 +1111,9 @@ test "whatever fails at the first change, a damaged save is kept" with scenarios
     game = start_damaged()
 
     is_saved = simulate(() => {
-      screen = press(game, " ")
+      shown = press(game, " ")
       game.signal(:kill)
-      screen.contains("This page is won.") and not screen.contains("Not saved")
+      shown.contains("This page is won.") and not shown.contains("Not saved")
     })
 
     expect (save_of(1) == damaged) != (set_aside(1, 1) == damaged)
@@ -1222,8 +1129,8 @@ test "the book that's left is free while the next is still opening" with scenari
     for game in [first, second] { _ = press(game, "\r") }
 
     set_disk_fault(:stalled("state/rain/seed-7"))
-    ask_for_book(first, ">")
-    ask_for_book(second, ">")
+    _ = press(first, ">")
+    _ = press(second, ">")
     expect line(second, 1) == "Seed 6" and line(first, 1) == "Seed 6"
 
     set_disk_fault(:ok)
