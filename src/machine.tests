@@ -1,6 +1,9 @@
 // Runs the real main on a simulated machine, with a disk of its own.
+import io
+import system { Path }
 import server/scenarios {
-  CommandResult, HostProcess, run_command, main_host, read_file_bytes, start_command, wait,
+  CommandResult, HostProcess, run_command, main_host, read_file_bytes, remove_file, set_disk_fault,
+  start_command, wait, write_file,
 }
 import ./main
 import ./screen { Screen, has_star, has_word, line, shows, status }
@@ -52,12 +55,34 @@ pub fn is_refused(seed: u64) -> Bool {
   run_command("--seed {seed}") == CommandResult { exit_code: 1, stderr: refusal(seed) }
 }
 
+pub fn save_file(seed: u64) -> Path { "state/rain/seed-{seed}" }
+
+pub fn damaged_file(seed: u64, number: Int) -> Path { "{save_file(seed)}.damaged-{number}" }
+
+pub fn lock_file(seed: u64) -> Path { "state/rain/.lock-{seed}" }
+
 pub fn all_files() -> Map<Text, List<u8>> { main_host().edit_disk(disk => copy disk.files) }
 
-pub fn save_of(seed: u64) -> List<u8>? { read_file_bytes("state/rain/seed-{seed}") }
+pub fn save_of(seed: u64) -> List<u8>? { read_file_bytes(save_file(seed).display()) }
 
 pub fn copy_of_save(seed: u64) -> List<u8> { save_of(seed) else panic("it was saved") }
 
 pub fn set_aside(seed: u64, number: Int) -> List<u8>? {
-  read_file_bytes("state/rain/seed-{seed}.damaged-{number}")
+  read_file_bytes(damaged_file(seed, number).display())
 }
+
+pub fn overwrite_save(seed: u64, contents: [u8]) { write_file(save_file(seed).display(), contents) }
+
+pub fn delete_save(seed: u64) { remove_file(save_file(seed).display()) }
+
+pub fn put_folder_in_place_of_save(seed: u64) {
+  main_host().run_function(() => io.make_folders(save_file(seed)))
+}
+
+// The game may not touch these files, and may touch all others.
+pub fn deny(files: [Path]) {
+  main_host().edit_disk(disk => disk.denied = files.map(file => file.display()))
+}
+
+// Whatever touches this book's save hangs, until the disk's fault is changed.
+pub fn stall_save(seed: u64) { set_disk_fault(:stalled(save_file(seed).display())) }

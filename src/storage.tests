@@ -6,8 +6,9 @@ import server/scenarios {
   wait, write_file,
 }
 import ./machine {
-  all_files, copy_of_save, damage_message, finish, is_refused, on_machine, press, refusal, replaced,
-  save_of, second_is_busy, set_aside, start, start_damaged,
+  all_files, copy_of_save, damage_message, damaged_file, delete_save, deny, finish, is_refused,
+  lock_file, on_machine, overwrite_save, press, put_folder_in_place_of_save, refusal, replaced,
+  save_file, save_of, second_is_busy, set_aside, stall_save, start, start_damaged,
 }
 import ./save { SavedPage }
 import ./scene as picture
@@ -64,8 +65,9 @@ test "saves go under HOME if XDG_STATE_HOME isn't set, and deleting one starts i
   settings: [Str] = each(["HOME=home"], ["HOME=home", "XDG_STATE_HOME="])
   on_machine(settings, () => {
     finish(start(), "\r q")
-    expect read_file_bytes("home/.local/state/rain/seed-1") is not none
-    remove_file("home/.local/state/rain/seed-1")
+    file = "home/.local/state/rain/seed-1"
+    expect read_file_bytes(file) is not none
+    remove_file(file)
     game = start()
     expect shows_rules(game) and not press(game, "\r").contains("* ·")
   })
@@ -88,9 +90,9 @@ test "a save that can't be read is left alone for the whole run" with scenarios 
   on_machine(() => {
     finish(start(), "\r q")
     before = save_of(1)
-    main_host().edit_disk(disk => disk.denied = ["state/rain/seed-1"])
+    deny([save_file(1)])
     game = start()
-    main_host().edit_disk(disk => disk.denied = [])
+    deny([])
 
     expect shows_rules(game) and press(game, "\r{right}1q").contains(quit_question)
     expect line(game, 1) == "Seed 1   Not saved: the save can't be read" and not has_star(game)
@@ -139,7 +141,7 @@ test "a book is open in one window at a time, until its game ends" with scenario
 
     other = start("--seed 7")
     expect press(other, "\r2").contains("This page is won.") and line(other, 1) == "Seed 7"
-    expect save_of(1) == before.get("state/rain/seed-1")
+    expect save_of(1) == before.get(save_file(1).display())
 
     first.signal(:kill)
     game = start("--seed 1")
@@ -179,12 +181,12 @@ test "a save that's cut short, and then another seed's, are both kept" with scen
     finish(start("--seed 1"), "\r q")
     whole = copy_of_save(1)
     half = whole[..whole.size / 2]
-    write_file("state/rain/seed-1", half)
+    overwrite_save(1, half)
     finish(start_damaged(), " q")
     expect save_of(1) == whole
 
     other = copy_of_save(7)
-    write_file("state/rain/seed-1", other)
+    overwrite_save(1, other)
     finish(start_damaged(), "nq")
     expect set_aside(1, 1) == copy half
     expect set_aside(1, 2) == other and save_of(7) == other
@@ -200,7 +202,7 @@ test "a save that's empty, garbled or against the rules is kept, and looking mak
 
   contents: List<u8> = each([], copy "once upon a time".bytes, forged)
   on_machine(() => {
-    write_file("state/rain/seed-1", contents)
+    overwrite_save(1, contents)
     finish(start_damaged(), "q")
     expect save_of(1) == contents and set_aside(1, 1) is none
     finish(start_damaged(), "nq")
@@ -210,7 +212,7 @@ test "a save that's empty, garbled or against the rules is kept, and looking mak
 
 test "the message about a damaged save stays until a move, an edit or a turn" with scenarios {
   on_machine(() => {
-    write_file("state/rain/seed-1", "")
+    overwrite_save(1, "")
     game = start_damaged()
     _ = press(game, "\rx??")
     wait(2s)
@@ -222,14 +224,14 @@ test "the message about a damaged save stays until a move, an edit or a turn" wi
 test "a damaged save that can't be set aside is left alone, until a later try works"
     with scenarios {
   on_machine(() => {
-    write_file("state/rain/seed-1", "garbled")
-    main_host().edit_disk(disk => disk.denied = ["state/rain/seed-1.damaged-1"])
+    overwrite_save(1, "garbled")
+    deny([damaged_file(1, 1)])
     game = start_damaged()
     expect press(game, " q").contains(quit_question)
     expect line(game, 1) == "Seed 1   Not saved: the damaged save can't be set aside"
     expect save_of(1) == copy "garbled".bytes
 
-    main_host().edit_disk(disk => disk.denied = [])
+    deny([])
     finish(game, each("xq", "xnpq", "x>q"))
     expect set_aside(1, 1) == copy "garbled".bytes and is_won_with(start("--seed 1"), "slept")
   })
@@ -237,7 +239,7 @@ test "a damaged save that can't be set aside is left alone, until a later try wo
 
 test "with no terminal to say so on, a damaged save stays where it is" with scenarios {
   on_machine(() => {
-    write_file("state/rain/seed-1", "")
+    overwrite_save(1, "")
     expect run_command("").exit_code == 1
     _ = start_damaged()
   })
@@ -331,14 +333,14 @@ test "a save that's copied in while its book is open isn't replaced" with scenar
   on_machine(() => {
     finish(start(), "\r q")
     backup = copy_of_save(1)
-    remove_file("state/rain/seed-1")
+    delete_save(1)
     game = start()
     _ = press(game, each("\r", "\rnp"))
-    write_file("state/rain/seed-1", backup)
+    overwrite_save(1, backup)
 
     expect press(game, "{right}1q").contains(quit_question) and save_of(1) == backup
     expect line(game, 1) == "Seed 1   {replaced}"
-    remove_file("state/rain/seed-1")
+    delete_save(1)
     finish(game, "xq")
     expect has_word(start(), "thimble")
   })
@@ -425,7 +427,7 @@ test "a link can't lead one book's writes into another's save" with scenarios {
     remove_file("state/rain/last")
     main_host().run_function(() => {
       file_details.make_symlink("seed-7", "state/rain/last")
-      file_details.make_symlink("seed-7", "state/rain/seed-1")
+      file_details.make_symlink("seed-7", save_file(1))
     })
 
     finish(start_damaged(), " q")
@@ -492,7 +494,7 @@ test "10 comes after 9, and the seeds go round between the largest and 0" with s
     _ = press(ninth, "{right}{right}3")
     expect is_won_with(ninth, "sighed")
     finish(ninth, "q")
-    expect all_files().keys().filter(path => path.contains("seed-")) == ["state/rain/seed-10"]
+    expect all_files().keys().filter(path => path.contains("seed-")) == [save_file(10).display()]
 
     game = start("--seed 0")
     _ = press(game, "\r")
@@ -514,8 +516,8 @@ test "only the open book is held, however fast the keys come" with scenarios {
 
 test "whether a book can be saved is decided as it opens" with scenarios {
   on_machine(() => {
-    write_file("state/rain/seed-2", "")
-    main_host().run_function(() => io.make_folders("state/rain/seed-3"))
+    overwrite_save(2, "")
+    put_folder_in_place_of_save(3)
     game = start()
     _ = press(game, "\r>")
     expect line(game, 1) == "Seed 2" and status(game) == damage_message
@@ -541,7 +543,7 @@ test "the folder is tried again for each book, and one that can't be used frees 
     _ = press(game, ">1")
     expect line(game, 1) == "Seed 2" and save_of(2) is not none and is_refused(2)
 
-    main_host().edit_disk(disk => disk.denied = ["state/rain/.lock-3"])
+    deny([lock_file(3)])
     _ = press(game, ">n")
     expect line(game, 1) == "Seed 3   Not saved: the folder for saves can't be used"
     expect save_of(3) is none and not is_refused(2)
@@ -622,7 +624,7 @@ test "a refusal keeps the selection and the saving, and comes again at each try"
 test "a busy book isn't asked about, and one that's taken during the question loses nothing"
     with scenarios {
   on_machine(() => {
-    main_host().run_function(() => io.make_folders("state/rain/seed-1"))
+    put_folder_in_place_of_save(1)
     game = start()
     _ = press(game, "\r{right}1")
     is_asked = each(false, true)
@@ -744,7 +746,7 @@ test "a backup from just one change ago isn't replaced" with scenarios {
     backup = copy_of_save(1)
     game = start()
     _ = press(game, "u")
-    write_file("state/rain/seed-1", backup)
+    overwrite_save(1, backup)
 
     expect press(game, "n").contains("Page 2:") and line(game, 1) == "Seed 1   {replaced}"
     expect save_of(1) == backup
@@ -907,14 +909,14 @@ fn Watched.live_through(edit self, happening: Happening) {
       @game = start("--seed 1")
       @expect_opening()
     }
-    :damage(is_empty) => write_file("state/rain/seed-1", if is_empty { "" } else { "garbled" })
+    :damage(is_empty) => overwrite_save(1, if is_empty { "" } else { "garbled" })
     :copy_in(age) => {
       older = @copies.get(age) else return
 
       // After a write has failed, the rules let the game either replace its own file or leave it.
-      if @own.size == 1 or not @own.has(older) { write_file("state/rain/seed-1", older) }
+      if @own.size == 1 or not @own.has(older) { overwrite_save(1, older) }
     }
-    :delete => remove_file("state/rain/seed-1")
+    :delete => delete_save(1)
     :fill_disk | :free_disk => {
       @is_full = happening is :fill_disk
       set_disk_fault(if @is_full { :full } else { :ok }, optional: true)
@@ -949,7 +951,7 @@ test "a backup that's copied in while a change is being saved isn't replaced" wi
     _ = press(game, "\r ")
     backup = copy_of_save(1)
     _ = press(game, "un")
-    if each(false, true) { remove_file("state/rain/seed-1") }
+    if each(false, true) { delete_save(1) }
 
     set_disk_fault(:slow(100ms))
     game.type_text("p")
@@ -959,7 +961,7 @@ test "a backup that's copied in while a change is being saved isn't replaced" wi
     }
 
     expect is_writing()
-    write_file("state/rain/seed-1", backup)
+    overwrite_save(1, backup)
     wait(1s)
     expect save_of(1) == backup and line(game, 1) == "Seed 1   {replaced}"
   })
@@ -977,14 +979,14 @@ test "q and > ask if an older copy has taken the save's place" with scenarios {
     older = copy_of_save(1)
     _ = press(game, "u{left} ")
     expect is_won_with(game, "slept")
-    write_file("state/rain/seed-1", older)
+    overwrite_save(1, older)
 
     expect press(game, "q").contains(quit_question) and line(game, 1) == "Seed 1   {replaced}"
     expect press(game, "x>").contains(book_question)
     _ = press(game, "x")
     expect save_of(1) == older
 
-    remove_file("state/rain/seed-1")
+    delete_save(1)
     finish(game, "q")
     again = start()
     expect shows(again, "Page 1:") and is_won_with(again, "slept")
@@ -995,7 +997,7 @@ test "if the save has only been deleted, leaving asks nothing and writes nothing
   on_machine(() => {
     game = start()
     _ = press(game, "\r ")
-    main_host().run_function(() => io.remove_tree(each("state/rain/seed-1", "state")))
+    main_host().run_function(() => io.remove_tree(each(save_file(1), "state")))
     finish(game, each("q", ">q", "<q"))
     expect save_of(1) is none
 
@@ -1011,12 +1013,12 @@ test "leaving finds the same fault with what's in the save's place as a change d
   on_machine(() => {
     game = start()
     _ = press(game, "\r ")
-    remove_file("state/rain/seed-1")
+    delete_save(1)
     main_host().run_function(() => match each(0..4) {
-      0 => io.save("state/rain/seed-1", "")
-      1 => io.make_folders("state/rain/seed-1")
-      2 => file_details.make_symlink("gone", "state/rain/seed-1")
-      else => file_details.make_symlink("../gone", "state/rain/seed-1")
+      0 => io.save(save_file(1), "")
+      1 => io.make_folders(save_file(1))
+      2 => file_details.make_symlink("gone", save_file(1))
+      else => file_details.make_symlink("../gone", save_file(1))
     })
 
     before = all_files()
@@ -1032,11 +1034,11 @@ test "a file that comes and goes while a book is only looked at leaves it with n
   on_machine(() => {
     _ = start("--seed 2")
     game = start("--seed 1")
-    write_file("state/rain/seed-1", "another file")
+    overwrite_save(1, "another file")
     _ = press(game, "\r>")
     expect line(game, 1) == "Seed 1   {replaced}" and status(game) == second_is_busy
 
-    remove_file("state/rain/seed-1")
+    delete_save(1)
     _ = press(game, ">")
     expect line(game, 1) == "Seed 1"
     finish(game, "q")
@@ -1048,7 +1050,7 @@ test "a damaged save stays, and gives its message, until the first change" with 
   on_machine(() => {
     finish(start("--seed 2"), "\r1q")
     cut = copy copy_of_save(2)[..10]
-    write_file("state/rain/seed-2", cut)
+    overwrite_save(2, cut)
 
     passing = start("--seed 1")
     _ = press(passing, "\r>>")
@@ -1073,10 +1075,10 @@ test "a backup that takes a damaged save's place is left alone" with scenarios {
   on_machine(() => {
     finish(start("--seed 2"), "\r1q")
     backup = copy_of_save(2)
-    write_file("state/rain/seed-2", "")
+    overwrite_save(2, "")
     game = start("--seed 2")
     expect status(game) == damage_message
-    write_file("state/rain/seed-2", backup)
+    overwrite_save(2, backup)
 
     expect press(game, "n").contains("Page 2:") and line(game, 1) == "Seed 2   {replaced}"
     finish(game, "q")
@@ -1090,12 +1092,12 @@ test "a backup that arrives as a damaged save is being set aside stays in place"
   on_machine(() => {
     finish(start(), "\r q")
     backup = copy_of_save(1)
-    write_file("state/rain/seed-1", "garbled")
+    overwrite_save(1, "garbled")
     game = start_damaged()
     set_disk_fault(:slow(100ms))
     game.type_text("n")
     wait(50ms)
-    write_file("state/rain/seed-1", backup)
+    overwrite_save(1, backup)
     wait(1s)
     expect save_of(1) == backup and line(game, 1) == "Seed 1   {replaced}"
     expect set_aside(1, 1) == copy "garbled".bytes
@@ -1107,7 +1109,7 @@ test "whatever fails at the first change, a damaged save is kept" with scenarios
   on_machine(() => {
     finish(start(), "\rnq")
     damaged = copy copy_of_save(1)[..10]
-    main_host().run_function(() => io.save("state/rain/seed-1", damaged))
+    main_host().run_function(() => io.save(save_file(1), damaged))
     game = start_damaged()
 
     is_saved = simulate(() => {
@@ -1128,7 +1130,7 @@ test "the book that's left is free while the next is still opening" with scenari
     (first, second) = (start("--seed 6"), start("--seed 5"))
     for game in [first, second] { _ = press(game, "\r") }
 
-    set_disk_fault(:stalled("state/rain/seed-7"))
+    stall_save(7)
     _ = press(first, ">")
     _ = press(second, ">")
     expect line(second, 1) == "Seed 6" and line(first, 1) == "Seed 6"
@@ -1144,12 +1146,12 @@ test "however a book is left, and whatever the next holds, only that one is held
   on_machine(() => {
     (keys, next) = each((">", u64(3)), ("<", u64(1)), (">y", u64(3)), ("<y", u64(1)))
     finish(start("--seed {next}"), "\r q")
-    if each(false, true) { write_file("state/rain/seed-{next}", "garbled") }
+    if each(false, true) { overwrite_save(next, "garbled") }
 
     game = start("--seed 2")
     _ = press(game, "\r1")
-    if keys.ends_with("y") { write_file("state/rain/seed-2", "another file") }
-    set_disk_fault(:stalled("state/rain/seed-{next}"))
+    if keys.ends_with("y") { overwrite_save(2, "another file") }
+    stall_save(next)
     _ = press(game, keys)
     expect line(game, 1).starts_with("Seed 2")
     for seed in u64(1)..=3 { expect is_refused(seed) == (seed == next) }
@@ -1164,9 +1166,7 @@ test "after a panic as books change, the game is in the one book that it holds" 
     _ = press(game, "\r{right}1")
     first = save_of(1)
     has_lock = each(true, false)
-    if not has_lock {
-      main_host().edit_disk(disk => disk.denied = ["state/rain/.lock-2"])
-    }
+    if not has_lock { deny([lock_file(2)]) }
 
     sim.set_max_delay(20ms)
     simulate(only: [:task_panic], () => {
@@ -1216,13 +1216,11 @@ test "no refusal waits, whichever books are asked for and whatever there is to l
   on_machine(() => {
     for seed in [0, 2] { _ = start("--seed {seed}") }
     state = each("saved", "replaced", "unreadable")
-    if state == "unreadable" {
-      main_host().run_function(() => io.make_folders("state/rain/seed-1"))
-    }
+    if state == "unreadable" { put_folder_in_place_of_save(1) }
 
     game = start("--seed 1")
     _ = press(game, "\r ")
-    if state == "replaced" { write_file("state/rain/seed-1", "another file") }
+    if state == "replaced" { overwrite_save(1, "another file") }
 
     sim.set_max_delay(0ms)
     game.type_text(is_higher.map(is_up => if is_up { ">" } else { "<" }).join(""))
@@ -1242,7 +1240,7 @@ test "a book isn't refused just because another window is looking to see if it's
     game = start("--seed 1")
     _ = press(game, "\r")
     main_host().run_function(() => {
-      _look = io.lock("state/rain/.lock-2", shared: true)
+      _look = io.lock(lock_file(2), shared: true)
       game.type_text(">")
       wait(50ms)
     })
