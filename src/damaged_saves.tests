@@ -2,8 +2,8 @@
 import io
 import server/scenarios { main_host, run_command, set_disk_fault, wait }
 import ./machine {
-  copy_of_save, damage_message, damaged_file, deny, finish, on_machine, overwrite_save, press,
-  replaced, save_file, save_of, set_aside, start, start_damaged,
+  copy_of_save, damage_message, damaged_file, delete_save, deny, finish, on_machine, overwrite_save,
+  press, replaced, save_file, save_of, set_aside, start, start_damaged,
 }
 import ./save { Save, SavedPage }
 import ./screen { has_star, is_won_with, line, quit_question, right, shows, shows_rules, status }
@@ -84,6 +84,39 @@ test "with no terminal to say so on, a damaged save stays where it is" with scen
     overwrite_save(1, "")
     expect run_command("").exit_code == 1
     _ = start_damaged()
+  })
+}
+
+test "a damaged save is set aside only once, so the same bytes are then another file"
+    with scenarios {
+  on_machine(() => {
+    finish(start(), "\r q")
+    overwrite_save(1, "garbled")
+    game = start()
+    expect status(game) == damage_message
+    _ = press(game, " ")
+    expect set_aside(1, 1) == copy "garbled".bytes
+
+    overwrite_save(1, "garbled")
+    expect press(game, "n").contains("Page 2:") and line(game, 1) == "Seed 1   {replaced}"
+    expect save_of(1) == copy "garbled".bytes and set_aside(1, 2) is none
+  })
+}
+
+test "if a damaged save is deleted before the first change, there's nothing to set aside"
+    with scenarios {
+  on_machine(() => {
+    finish(start(), "\r q")
+    overwrite_save(1, "garbled")
+    game = start()
+    expect status(game) == damage_message
+    delete_save(1)
+    expect not press(game, " ").contains("Not saved")
+    finish(game, "q")
+    expect set_aside(1, 1) is none
+
+    again = start()
+    expect shows(again, "Page 1:") and is_won_with(again, "slept")
   })
 }
 

@@ -1,7 +1,7 @@
 // Saves that the player replaces, deletes or turns into links.
 import file_details
 import io
-import server/scenarios { main_host, remove_file, set_disk_fault, wait }
+import server/scenarios { main_host, read_file_bytes, remove_file, set_disk_fault, wait }
 import ./machine {
   all_files, copy_of_save, delete_save, finish, on_machine, overwrite_save, press, replaced,
   save_file, save_of, second_is_busy, start, start_damaged,
@@ -116,6 +116,22 @@ test "leaving finds the same fault with what's in the save's place as a change d
   })
 }
 
+test "a book that was only reopened is saved again at q, once the other file has gone"
+    with scenarios {
+  on_machine(() => {
+    finish(start(), "\r q")
+    game = start()
+    overwrite_save(1, "other")
+    expect press(game, "q").contains(quit_question) and line(game, 1) == "Seed 1   {replaced}"
+    _ = press(game, "x")
+
+    delete_save(1)
+    finish(game, "q")
+    again = start()
+    expect shows(again, "Page 1:") and is_won_with(again, "slept")
+  })
+}
+
 test "a file that comes and goes while a book is only looked at leaves it with no save"
     with scenarios {
   on_machine(() => {
@@ -175,5 +191,26 @@ test "a link can't lead one book's writes into another's save" with scenarios {
 
     finish(start_damaged(), " q")
     expect save_of(7) == seventh and has_word(start(), "slept")
+  })
+}
+
+test "a link to another file in the folder is read, but isn't written" with scenarios {
+  on_machine(() => {
+    finish(start(), "\r q")
+    kept = copy_of_save(1)
+    main_host().run_function(() => {
+      io.rename(save_file(1), "state/rain/kept")
+      file_details.make_symlink("kept", save_file(1))
+    })
+
+    game = start()
+    expect shows(game, "Page 1:") and is_won_with(game, "slept") and line(game, 1) == "Seed 1"
+    expect press(game, "n").contains("Page 2:")
+    expect line(game, 1) == "Seed 1   Not saved: the save can't be written"
+    expect press(game, "q").contains(quit_question)
+    finish(game, "y")
+    target = main_host().run_function(() => file_details.link_target(save_file(1)))
+    expect target == "kept"
+    expect read_file_bytes("state/rain/kept") == kept
   })
 }

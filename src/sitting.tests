@@ -133,6 +133,19 @@ test "--no-save lasts from book to book" with scenarios {
   })
 }
 
+test "with --no-save, a book that's gone back to starts afresh" with scenarios {
+  on_machine(() => {
+    game = start("--no-save")
+    expect press(game, "\r >").contains(book_question)
+    _ = press(game, "y<")
+    expect line(game, 1) == "Seed 1   Not saved: saving is turned off"
+    expect has_word(game, "wept") and not has_star(game)
+    finish(game, "q")
+    expect all_files().is_empty()
+      and not main_host().edit_disk(disk => disk.is_folder("state/rain"))
+  })
+}
+
 test "changing books tries a failed save again, and asks if there's still something to lose"
     with scenarios {
   on_machine(() => {
@@ -478,5 +491,18 @@ test "if another window has taken that book by then, the game goes on to the nex
     panic_as_next_book_opens(game)
     expect line(waiting, 1) == "Seed 1" and has_word(waiting, "thimble")
     expect line(game, 1) == "Seed 2" and is_refused(2)
+  })
+}
+
+test "if that book's lock can't be used by then, it opens again with saving off" with scenarios {
+  on_machine(() => {
+    game = start("--seed 1")
+    _ = press(game, "\r{right}1")
+    before = save_of(1)
+    deny([lock_file(1)])
+    panic_as_next_book_opens(game)
+    _ = press(game, "n")
+    expect line(game, 1) == "Seed 1   Not saved: the folder for saves can't be used"
+    expect save_of(1) == before and not is_refused(2)
   })
 }

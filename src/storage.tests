@@ -6,11 +6,11 @@ import server/scenarios {
   write_file,
 }
 import ./machine {
-  all_files, copy_of_save, deny, finish, is_refused, on_machine, press, refusal, save_file, save_of,
-  start,
+  all_files, copy_of_save, delete_save, deny, finish, is_refused, lock_file, on_machine, press,
+  refusal, replaced, save_file, save_of, start,
 }
 import ./screen {
-  has_star, has_word, line, quit_question, right, selected, shows, shows_rules, status,
+  has_star, has_word, is_won_with, line, quit_question, right, selected, shows, shows_rules, status,
 }
 
 // ## Reopening a book
@@ -153,6 +153,21 @@ test "of two windows, the one that saved last counts, and not the one that ended
   })
 }
 
+test "the last book opens even if its save has been deleted, and no other if it's open"
+    with scenarios {
+  on_machine(() => {
+    finish(start("--seed 7"), "\r2q")
+    delete_save(7)
+    game = start()
+    expect shows_rules(game)
+    _ = press(game, "\r")
+    expect line(game, 1) == "Seed 7" and has_word(game, "magpie") and not has_star(game)
+
+    second = start()
+    expect second.wait_for_exit(1s) == 1 and second.stderr() == refusal(7)
+  })
+}
+
 test "seed 1 opens if there's no telling which book was last" with scenarios {
   on_machine(() => {
     finish(start("--seed 71"), "\rnq")
@@ -221,6 +236,24 @@ test "of several games that start together, each book gets one, and keeps its ow
     expect games[..2].count(game => game.exit_code() == 1) == 1 and games[2].exit_code() is none
     for game in games.filter(game => game.exit_code() is none) { finish(game, "q") }
     expect has_word(start("--seed 1"), "slept") and has_word(start("--seed 7"), "cricket")
+  })
+}
+
+test "if a deleted lock lets two windows into a book, the one that saves first keeps it"
+    with scenarios {
+  on_machine(() => {
+    first = start()
+    _ = press(first, "\r ")
+    remove_file(lock_file(1).display())
+    second = start()
+    expect shows(second, "Page 1:") and is_won_with(second, "slept")
+    expect not press(second, "n").contains("Not saved")
+
+    expect press(first, "q").contains(quit_question) and line(first, 1) == "Seed 1   {replaced}"
+    finish(first, "y")
+    finish(second, "q")
+    again = start()
+    expect shows(again, "Page 2:") and has_star(again)
   })
 }
 
