@@ -20,7 +20,7 @@ pub type App {
   pub readonly notice: Notice? = none,
   // A book that she asked for and another window has open, until her next key.
   pub busy_seed: u64? = none,
-  pub shows_help: Bool = true,
+  pub shows_rules: Bool = true,
   // How the player chose to leave, while she's being asked if she really means it.
   pub readonly question: Exit? = none,
   pub readonly saving: Saving,
@@ -81,7 +81,7 @@ pub fn App.starting_with(take first: Level, seed: u64, saving: Saving = :off(:tu
 
 // Opens a book afresh, since its save is damaged.
 pub fn App.after_damage(seed: u64) -> App {
-  App { ..App.new(seed, :up_to_date), notice: :damaged_save, shows_help: false }
+  App { ..App.new(seed, :up_to_date), notice: :damaged_save, shows_rules: false }
 }
 
 // Opens a book as it was saved. Returns none if the save is another seed's, or holds something that
@@ -120,7 +120,7 @@ pub fn App.resume(saved: Save, seed: u64) -> App? {
     shelved: games,
     solved,
     selected,
-    shows_help: false,
+    shows_rules: false,
     saving: :up_to_date,
     is_untouched: false,
   }

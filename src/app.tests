@@ -226,7 +226,7 @@ test "whatever was played, the book resumes with every star, word and undo" (act
 
   var resumed = App.resume(app.to_save(), 1) else panic("its own save was refused")
   expect resumed.page == app.page and resumed.solved == app.solved and resumed.game == app.game
-  expect resumed.selected == app.game.level.puzzle.open_slots()[0] and not resumed.shows_help
+  expect resumed.selected == app.game.level.puzzle.open_slots()[0] and not resumed.shows_rules
   for page, left in app.shelved {
     resumed.turn(page - resumed.page)
     expect resumed.game == left

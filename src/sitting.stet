@@ -88,7 +88,7 @@ fn Sitting.play(edit self) {
 
 fn Sitting.change_book(edit self, seed: u64) {
   // She gets that book and its puzzles, or else she's told that it's busy and loses nothing.
-  claim (@app.seed == seed and @app.has_puzzles_of(seed) and not @app.shows_help)
+  claim (@app.seed == seed and @app.has_puzzles_of(seed) and not @app.shows_rules)
     or (@app.busy_seed == seed and @app.is_same_game(old @app))
 
   // Opening a book is only looking.
@@ -118,5 +118,5 @@ fn Sitting.enter(edit self, reservation: Reservation) {
   proved require identical(reservation.saves, @saves)
 
   self = Sitting.open(reservation)
-  @app.shows_help = false
+  @app.shows_rules = false
 }

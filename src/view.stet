@@ -6,8 +6,8 @@ import ./book
 import ./cursor { Direction }
 import ./game { Game, Refusal }
 import ./garden
-import ./help
 import ./palette
+import ./rules_screen
 import ./save { Request, Save, Trouble }
 import ./scene
 
@@ -52,7 +52,7 @@ pub fn show(edit app: App, ask_file: fn(Request) fails Trouble, is_busy: fn(u64)
   ui.with_size((width, height) => {
     if width >= columns and height >= rows {
       if app.busy_seed is not none { forget_busy_seed_at_a_key(edit app) }
-      if not app.shows_help and chosen_book(app) is some(seed) {
+      if not app.shows_rules and chosen_book(app) is some(seed) {
         app.save_before_leaving(ask_file)
 
         // A book that she can't have is refused at once, with no question.
@@ -109,7 +109,7 @@ fn chosen_book(app: App) -> u64? {
 }
 
 fn play(edit app: App, write: fn(Save) fails Trouble) {
-  if app.shows_help { handle_help_keys(edit app) } else { handle_keys(edit app) }
+  if app.shows_rules { handle_rules_keys(edit app) } else { handle_keys(edit app) }
 
   // This comes between the keys and the drawing, so that a change is saved before it shows.
   if app.saving is :due { app.save(write) }
@@ -122,9 +122,9 @@ fn play(edit app: App, write: fn(Save) fails Trouble) {
   })
 }
 
-fn handle_help_keys(edit app: App) {
+fn handle_rules_keys(edit app: App) {
   for key in [Key.enter, Key.escape, Key.char(' '), Key.char('?')] {
-    if ui.is_pressed(key) { app.shows_help = false }
+    if ui.is_pressed(key) { app.shows_rules = false }
   }
 }
 
@@ -145,7 +145,7 @@ fn handle_keys(edit app: App) {
   if ui.is_pressed(:enter) { app.go_on() }
   if ui.is_pressed(:char('n')) { app.turn(1) }
   if ui.is_pressed(:char('p')) { app.turn(-1) }
-  if ui.is_pressed(:char('?')) { app.shows_help = true }
+  if ui.is_pressed(:char('?')) { app.shows_rules = true }
 }
 
 // Some terminals send Backspace as Ctrl-H.
@@ -155,8 +155,8 @@ fn is_backspace_pressed() -> Bool {
 
 fn draw(app: App, beat: Int) -> Frame {
   var frame = Frame.new((columns, rows))
-  if app.shows_help {
-    help.draw(edit frame, beat)
+  if app.shows_rules {
+    rules_screen.draw(edit frame, beat)
     if app.question is some(exit) {
       frame.put(0, rows - 1, question_for(exit), palette.bad)
     } else {

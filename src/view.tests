@@ -17,10 +17,10 @@ fn render(edit session: ui.Session, edit app: App) -> Frame {
   })
 }
 
-// Returns an app that's past its title page.
+// Returns an app that's past the rules.
 fn playing(level: Level) -> App {
   var app = App.starting_with(level, 1)
-  app.shows_help = false
+  app.shows_rules = false
   app
 }
 
@@ -174,7 +174,7 @@ test "a window that's too small doesn't play the game unseen" {
   var app = App.new(1), session = ui.Session.new((80, 20))
   session.send_keys("\r ")
   expect render(edit session, edit app).text().contains("too small")
-  expect app.solved.is_empty() and app.game.changes_left() == 1 and app.shows_help
+  expect app.solved.is_empty() and app.game.changes_left() == 1 and app.shows_rules
 }
 
 test "q quits a window that's too small" {
@@ -398,10 +398,10 @@ test "q quits from the rules or a page, and q and then y from a win" {
 
 const question = "Quit and lose your progress? Press y to quit, or any other key to stay."
 
-// Returns an app that's past its title page, and has no page to build.
+// Returns an app that's past the rules, and has no page to build.
 fn playing_sample_book() -> App {
   var app = sample_book()
-  app.shows_help = false
+  app.shows_rules = false
   app
 }
 
@@ -582,7 +582,7 @@ test "however a page came to be won, it's locked and looks it, until it stops wi
   _ = press(edit session, edit app, each("", "1", "1r", "1n"))
   for move in moves {
     frame = press(edit session, edit app, keys_of(move))
-    if app.shows_help { continue }
+    if app.shows_rules { continue }
     check_offers(frame, app.game)
     if app.game.is_won() { check_locked(edit session, edit app) }
   }
@@ -599,7 +599,7 @@ test "each change is saved before it shows, or else the page says so and q tries
   set_time_limit(120s)
   var app = sample_book(:up_to_date), session = ui.Session.new((78, 22))
   var is_full = false, is_behind = false, has_undo = [false; 12]
-  app.shows_help = false
+  app.shows_rules = false
   for turn in turns {
     match turn {
       :play(move) => session.send_keys(keys_of(move))
@@ -632,7 +632,7 @@ test "each change is saved before it shows, or else the page says so and q tries
     }
 
     has_undo[app.page] = would_undo(app.game)
-    if not app.shows_help { expect frame.text().contains("Not saved") == is_behind }
+    if not app.shows_rules { expect frame.text().contains("Not saved") == is_behind }
     if turn is :quit {
       expect asks(frame) == (is_behind and (has_undo.has(true) or not app.solved.is_empty()))
       expect session.has_quit() == not asks(frame)
@@ -642,7 +642,7 @@ test "each change is saved before it shows, or else the page says so and q tries
   }
 }
 
-// The rest of these tests play seed 1 from its title page, in the smallest window that fits.
+// The rest of these tests play seed 1 from the rules, in the smallest window that fits.
 fn new_game() -> (ui.Session, App) { (ui.Session.new((78, 22)), App.new(1)) }
 
 fn status(frame: Frame) -> Text { frame.text().lines()[18] }

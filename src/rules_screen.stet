@@ -1,4 +1,4 @@
-// The title page, which explains the rules.
+// Draws the screen that explains the rules.
 import extra/tui { Frame }
 import ./palette
 import ./scene
