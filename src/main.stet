@@ -6,7 +6,7 @@ import io
 import screen_io { ScreenIo }
 import terminal
 import extra/term_ui as ui
-import ./sitting { Reservation, Saves, Sitting }
+import ./sitting { Saves, Sitting }
 import ./storage { HeldBook, Hold }
 
 // Reword a paragraph so that rain trickles through its spaces to the flowers.
@@ -22,14 +22,11 @@ const default_seed: u64 = 1
 // How long the program has to finish after a signal such as SIGTERM.
 const time_to_stop = 5s
 
-// A game that has just been ended may take a moment to let go of its lock.
-const time_to_let_go = 500ms
-
 // Takes over the terminal, runs the view until it ends, and then puts the terminal back.
-fn run_on_screen(reservation: Reservation) -> ui.Ending {
+fn run_on_screen(saves: Saves, seed: u64) -> ui.Ending {
   (ending, received) = terminal.full_screen(time_to_stop, screen => with ScreenIo = screen.io() {
     // The book is opened only once there's a screen to show it on.
-    var current = Sitting.open(reservation)
+    var current = Sitting.open(saves, seed)
     ui.run(
       edit current,
       ui.Options { uses_mouse: false },
@@ -42,11 +39,12 @@ fn run_on_screen(reservation: Reservation) -> ui.Ending {
   ending
 }
 
-fn play(saves: Saves, seed: u64) -> u8 {
-  reservation = sitting.reserve(saves, seed, time_to_let_go)
-    else return io.report(1, "rain: seed {seed} is already open in another window")
+fn run_game(saves: Saves, seed: u64) -> u8 {
+  if not sitting.hold_first_book(saves, seed) {
+    return io.report(1, "rain: seed {seed} is already open in another window")
+  }
 
-  ending = run_on_screen(reservation) catch e {
+  ending = run_on_screen(saves, seed) catch e {
     return io.report(1, "rain: can't use the terminal: {e}")
   }
 
@@ -65,5 +63,5 @@ fn main() -> u8 {
   options = cli.read<Options>("rain") catch e { return cli.report(e) }
   saves = find_saves(options)
   seed = options.seed else saves.last_seed() else default_seed
-  with Hold = HeldBook.new(seed) { play(saves, seed) }
+  with Hold = HeldBook.new(seed) { run_game(saves, seed) }
 }

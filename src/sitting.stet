@@ -1,4 +1,7 @@
 // The book that's open in this window, together with its save.
+//
+// The window's one lock is kept in storage.Hold, and only `move_hold` moves it. That happens as the
+// game starts, just before another book opens, and to take a book back after a panic.
 import io
 import system { Path }
 import ./app { App }
@@ -13,65 +16,67 @@ pub fn Saves.last_seed(self) -> u64? {
   if self is :kept_in(folder) { storage.last_seed(folder) } else { none }
 }
 
-// The right to open a book. It has a file unless the book can't be saved.
-pub type Reservation { saves: Saves, seed: u64, file: SaveFile? = none }
-  claim if @file is some(held) { held.seed == @seed and @saves is :kept_in(_) }
+// A game that has just been ended may take a moment to let go of its lock.
+const wait_at_start = 500ms
 
-// Frees the book that was held, for this one. Returns none instead, and changes nothing, if it's
-// still open in another window after `wait`.
-pub fn reserve(saves: Saves, seed: u64, wait: Duration) -> Reservation? {
+// Another window may have a free book's lock for a moment, to see if it's busy. The screen is
+// frozen meanwhile, so this doesn't wait for long.
+const wait_in_play = 100ms
+
+// Returns false if the book is open in another window.
+pub fn hold_first_book(saves: Saves, seed: u64) -> Bool { move_hold(saves, seed, wait_at_start) }
+
+// Holds this book, and frees the last. Returns false instead, and changes nothing, if it's still
+// open in another window after `wait`. If saving is off or the folder can't be used, the book is
+// held with no lock.
+fn move_hold(saves: Saves, seed: u64, wait: Duration) -> Bool {
   var lock: io.Lock? = none
   if saves is :kept_in(folder) {
     lock = storage.lock(folder, seed, wait) catch e {
-      if e.reason is :busy { return none }
+      if e.reason is :busy { return false }
       none
     }
   }
 
   Hold.move_to(seed, lock)
-  Reservation.as_held(saves, seed)
+  true
 }
 
-fn Reservation.as_held(saves: Saves, seed: u64) -> Reservation {
-  :kept_in(folder) = saves else return Reservation { saves, seed }
-  Reservation { saves, seed, file: SaveFile.if_held(folder, seed) }
-}
-
-// A book, and the file that it's saved in unless saving is off.
+// A book, and its file if the window had the book's lock as it opened.
 pub type Sitting { app: App, saves: Saves, file: SaveFile? = none }
   // The file is always the open book's own, and a run with no saves never has one.
   claim if @file is some(held) { held.seed == @app.seed and @saves is :kept_in(_) }
   claim every method { identical(@saves, old @saves) }
 
-pub fn Sitting.open(take reservation: Reservation) -> Sitting {
-  Reservation { saves, seed, file } = take reservation
-  var held = file else {
-    trouble = if saves is :off(reason) { reason } else { Trouble.no_folder }
-    return Sitting { app: App.new(seed, :off(trouble)), saves }
+// Opens a book that the hold has been moved to.
+pub fn Sitting.open(saves: Saves, seed: u64) -> Sitting {
+  match saves {
+    :off(reason) => Sitting { app: App.new(seed, :off(reason)), saves }
+    :kept_in(folder) => {
+      var file = SaveFile.if_held(folder, seed)
+        else return Sitting { app: App.new(seed, :off(:no_folder)), saves }
+      Sitting { app: file.open_book(), saves, file }
+    }
   }
-
-  Sitting { app: held.open_book(), saves, file: held }
 }
-
-// Another window may have a free book's lock for a moment, to see if it's busy. The screen is
-// frozen meanwhile, so this doesn't wait for long.
-const time_to_let_go = 100ms
 
 pub fn Sitting.show(edit self) {
   // A save is only ever written by the window that has its lock.
   claim before SaveFile.write(file, _) { Hold.has_lock(file.seed) returned true }
 
-  @recover_hold()
-  @play()
+  if not @is_held() { @recover_hold() }
+  if @show_book() is some(next_seed) { @change_book(next_seed) }
 }
 
-fn Sitting.play(edit self) {
+// Returns the seed that the player is leaving for. This is apart from `show` so that its claim can
+// name the open book, which the steps before and after it may change.
+fn Sitting.show_book(edit self) -> u64? {
   // Changes go into the save of the book that's open, and no other.
   claim before SaveFile.write(file, saved) {
     saved.seed == file.seed and file.seed == old @app.seed
   }
 
-  next_book = view.show(
+  view.show(
     edit @app,
     request => {
       edit file = @file else panic("saving is off in a game with no file")
@@ -82,8 +87,6 @@ fn Sitting.play(edit self) {
     },
     seed => @saves is :kept_in(folder) and storage.is_busy(folder, seed),
   )
-
-  if next_book is some(seed) { @change_book(seed) }
 }
 
 fn Sitting.change_book(edit self, seed: u64) {
@@ -94,29 +97,26 @@ fn Sitting.change_book(edit self, seed: u64) {
   // Opening a book is only looking.
   claim never uses files except [files.read, io.make_folders, io.lock]
 
-  reservation = reserve(@saves, seed, time_to_let_go) else {
-    @app.busy_seed = seed
-    return
-  }
-
-  @enter(reservation)
-}
-
-// If an event panics, term_ui goes back to the book that was open before it, which may have been
-// freed. So this takes that book again, or if it's too late for that, opens the one that's held.
-fn Sitting.recover_hold(edit self) {
-  if @is_held() { return }
-  _ = reserve(@saves, @app.seed, time_to_let_go)
-  if not @is_held() { @enter(Reservation.as_held(@saves, Hold.seed())) }
+  if move_hold(@saves, seed, wait_in_play) { @enter(seed) } else { @app.busy_seed = seed }
 }
 
 fn Sitting.is_held(self) -> Bool {
   Hold.seed() == @app.seed and (@file is none or Hold.has_lock(@app.seed))
 }
 
-fn Sitting.enter(edit self, reservation: Reservation) {
-  proved require identical(reservation.saves, @saves)
+// If an event panics, term_ui goes back to the book that was open before it, but the hold may have
+// moved on. This moves it back, since a book that always panics would otherwise trap the window.
+fn Sitting.recover_hold(edit self) {
+  if not move_hold(@saves, @app.seed, wait_in_play) {
+    // Another window has taken her book, so she goes on to the one that's held.
+    @enter(Hold.seed())
+  } else if not @is_held() {
+    // Her book came back without its lock, so it opens again with saving off.
+    @enter(@app.seed)
+  }
+}
 
-  self = Sitting.open(reservation)
+fn Sitting.enter(edit self, seed: u64) {
+  self = Sitting.open(@saves, seed)
   @app.shows_rules = false
 }

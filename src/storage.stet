@@ -50,18 +50,6 @@ fn HeldBook.seed(self) -> u64 { @book }
 
 fn HeldBook.has_lock(self, seed: u64) -> Bool { @book == seed and @lock is not none }
 
-// One book's save.
-pub type SaveFile {
-  folder: Path,
-  pub readonly seed: u64,
-  // What the file may hold, if only this game has written it since it was read. There's more than
-  // one choice only after a write that failed.
-  known: List<List<u8>> = [],
-  // What it held instead, if that was damaged and is still to be set aside.
-  damaged: List<u8>? = none,
-}
-  claim every method { @seed == old @seed }
-
 // The lock has a file of its own, since each write puts a new file in the save's place.
 fn lock_path(folder: Path, seed: u64) -> Path { "{folder}/.lock-{seed}" }
 
@@ -89,6 +77,18 @@ pub fn lock(folder: Path, seed: u64, wait: Duration) -> io.Lock {
   io.make_folders(folder)
   io.lock(lock_path(folder, seed), wait)
 }
+
+// One book's save.
+pub type SaveFile {
+  folder: Path,
+  pub readonly seed: u64,
+  // What the file may hold, if only this game has written it since it was read. There's more than
+  // one choice only after a write that failed.
+  known: List<List<u8>> = [],
+  // What it held instead, if that was damaged and is still to be set aside.
+  damaged: List<u8>? = none,
+}
+  claim every method { @seed == old @seed }
 
 // Returns none unless this window has the book's lock.
 pub fn SaveFile.if_held(folder: Path, seed: u64) -> SaveFile? {
