@@ -24,8 +24,6 @@ pub type App {
   // How the player chose to leave, while she's being asked if she really means it.
   pub readonly question: Exit? = none,
   pub readonly saving: Saving,
-  // The book opened afresh and hasn't been changed since, so there's nothing to save.
-  is_untouched: Bool = true,
 }
   // No star is ever taken away, and the set of puzzles never changes.
   claim every method { @solved.has_all(old @solved) and @seed == old @seed }
@@ -64,8 +62,22 @@ pub type Edit = place(Size) | cycle | restore
 // The ways to end a game. A book is named by its seed.
 pub type Exit = quit | book(u64)
 
-// A save is due from a change until it's been tried. Once saving is off, it stays off.
-pub type Saving = up_to_date | due | failed(Trouble) | off(Trouble)
+// How a book stands with its save.
+pub type Saving =
+  | untouched         // It opened afresh and hasn't been changed, so there's nothing to write.
+  | blocked(Trouble)  // It's untouched, but leaving found something else in the save's place.
+  | up_to_date        // It's as it was last read or written.
+  | due               // It has changed, and the write is still to be tried.
+  | failed(Trouble)   // The write failed or the save has been replaced, so leaving writes it again.
+  | off(Trouble)      // Nothing is written for as long as it's open.
+
+// Returns why the game is "Not saved", or none if it isn't.
+pub fn Saving.trouble(self) -> Trouble? {
+  match self {
+    :blocked(trouble) | :failed(trouble) | :off(trouble) => trouble
+    :untouched | :up_to_date | :due => none
+  }
+}
 
 pub fn App.new(seed: u64, saving: Saving = :off(:turned_off)) -> App {
   claim result.seed == seed and result.page == 0 and result.game.level == book.level(0, seed)
@@ -81,7 +93,7 @@ pub fn App.starting_with(take first: Level, seed: u64, saving: Saving = :off(:tu
 
 // Opens a book afresh, since its save is damaged.
 pub fn App.after_damage(seed: u64) -> App {
-  App { ..App.new(seed, :up_to_date), notice: :damaged_save, shows_rules: false }
+  App { ..App.new(seed, :untouched), notice: :damaged_save, shows_rules: false }
 }
 
 // Opens a book as it was saved. Returns none if the save is another seed's, or holds something that
@@ -122,20 +134,19 @@ pub fn App.resume(saved: Save, seed: u64) -> App? {
     selected,
     shows_rules: false,
     saving: :up_to_date,
-    is_untouched: false,
   }
 }
 
 // Passes the whole book to `write`, if there's a change that hasn't been saved.
 pub fn App.save(edit self, write: fn(Save) fails Trouble) {
   claim identical(self, App { ..old self, saving: @saving })
-  claim if old @saving is :up_to_date | :off(_) {
-    @saving == old @saving
-  } else {
+  claim if old @saving is :due | :failed(_) {
     @saving is :up_to_date | :failed(_)
+  } else {
+    @saving == old @saving
   }
 
-  if @saving is :up_to_date | :off(_) { return }
+  if @saving is not (:due | :failed(_)) { return }
   write(@to_save()) catch trouble {
     @saving = :failed(trouble)
     return
@@ -148,23 +159,24 @@ pub fn App.save(edit self, write: fn(Save) fails Trouble) {
 // save's place.
 pub fn App.save_before_leaving(edit self, ask_file: fn(Request) fails Trouble) {
   claim identical(self, App { ..old self, saving: @saving })
-  claim if old @saving is :off(_) {
-    @saving == old @saving
-  } else {
-    @saving is :up_to_date | :failed(_)
+  claim match old @saving {
+    :off(_) => @saving == old @saving
+    :untouched | :blocked(_) => @saving is :untouched | :blocked(_)
+    :up_to_date | :due | :failed(_) => @saving is :up_to_date | :failed(_)
   }
 
-  if @saving is :off(_) { return }
-  if @saving is not :up_to_date and not @is_untouched {
-    return @save(saved => ask_file(:write(saved)))
+  match @saving {
+    :off(_) => {}
+    :due | :failed(_) => @save(saved => ask_file(:write(saved)))
+    :up_to_date => ask_file(:check) catch trouble { @saving = :failed(trouble) }
+    :untouched | :blocked(_) => {
+      @saving = :untouched
+      ask_file(:check) catch trouble { @saving = :blocked(trouble) }
+    }
   }
-
-  @saving = :up_to_date
-  ask_file(:check) catch trouble { @saving = :failed(trouble) }
 }
 
 fn App.mark_changed(edit self) {
-  @is_untouched = false
   if @saving is not :off(_) { @saving = :due }
 }
 
@@ -327,7 +339,7 @@ pub fn App.restart(edit self) {
 // Returns true if the game can end at once. If there's something to lose, it asks instead.
 pub fn App.try_to_leave(edit self, exit: Exit) -> Bool {
   claim result
-    == (@saving is :up_to_date
+    == (@saving is :untouched | :up_to_date
       or (@solved.is_empty()
         and (every page: Size {
           if @game_on(page) is some(opened) { not opened.can_undo() }
@@ -337,7 +349,7 @@ pub fn App.try_to_leave(edit self, exit: Exit) -> Bool {
 
   // No changed word is lost without a question.
   claim every page: Size {
-    if result and @saving is not :up_to_date and @game_on(page) is some(opened) {
+    if result and @saving is not (:untouched | :up_to_date) and @game_on(page) is some(opened) {
       opened.wording.all(entry => entry is none)
     }
   }
@@ -349,7 +361,7 @@ pub fn App.try_to_leave(edit self, exit: Exit) -> Bool {
 fn App.has_something_to_lose(self) -> Bool {
   has_progress =
     not @solved.is_empty() or @game.can_undo() or @shelved.any((_, left) => left.can_undo())
-  has_progress and @saving is not :up_to_date
+  has_progress and @saving is not (:untouched | :up_to_date)
 }
 
 pub fn App.drop_question(edit self) {

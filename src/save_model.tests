@@ -129,7 +129,7 @@ fn Watched.expect_opening(edit self) {
     game: @game,
     copies: @copies,
     set_aside: @set_aside,
-    book: App.new(1, :up_to_date),
+    book: App.new(1, :untouched),
   }
 
   if save_of(1) is some(there) {
@@ -186,7 +186,7 @@ test "whatever happens to a save, the game replaces only its own, and loses none
 ) with scenarios {
   set_time_limit(120s)
   on_machine(() => {
-    var watched = Watched { game: start(), book: App.new(1, :up_to_date) }
+    var watched = Watched { game: start(), book: App.new(1, :untouched) }
     watched.expect_opening()
     damage: List<Happening> = if is_damaged { [:damage(true), :kill] } else { [] }
     for happening in [Happening.swap, :undo, :turn] + damage + happenings {

@@ -369,7 +369,7 @@ test "two windows that go from book to book never share one, or mix two up" (dee
     for (is_second, deed) in deeds {
       (at, other) = if is_second { (1, 0) } else { (0, 1) }
       seed = seeds[at]
-      edit book = books.get_or_insert_by(seed, () => App.new(seed, :up_to_date))
+      edit book = books.get_or_insert_by(seed, () => App.new(seed, :untouched))
       match deed {
         :higher | :lower => {
           (key, wanted) = if deed is :higher { (">", seed +% 1) } else { ("<", seed -% 1) }
@@ -393,7 +393,7 @@ test "two windows that go from book to book never share one, or mix two up" (dee
 
       if book.saving is :due { saved.add(seed) }
       now = seeds[at]
-      shown = books.get_or_insert_by(now, () => App.new(now, :up_to_date))
+      shown = books.get_or_insert_by(now, () => App.new(now, :untouched))
       expect line(games[at], 1) == "Seed {now}" and shows(games[at], "Page {shown.page + 1}:")
       expect underlined(games[at]) == underlined(picture.draw(shown.game, shown.selected, 0))
       expect line(games[at], 0).count("*") == shown.solved.size

@@ -112,7 +112,7 @@ pub fn SaveFile.open_book(edit self) -> App {
   claim never uses files except [files.read]
 
   found = @read() catch _ { return App.new(@seed, :off(:unreadable)) }
-  contents = found else return App.new(@seed, :up_to_date)
+  contents = found else return App.new(@seed, :untouched)
   if save.decode(contents) is some(saved) and App.resume(saved, @seed) is some(resumed) {
     @known = [contents]
     return resumed

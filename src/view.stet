@@ -195,7 +195,7 @@ fn draw_heading(edit frame: Frame, app: App) {
   frame.put(0, 0, "Page {app.page + 1}: {book.recipes[app.page].title}", palette.strong)
   seed = "Seed {app.seed}"
   frame.put(0, 1, seed, palette.faint)
-  if app.saving is :failed(trouble) | :off(trouble) {
+  if app.saving.trouble() is some(trouble) {
     frame.put(seed.size + 3, 1, "Not saved: {trouble.reason}", palette.bad)
   }
 

@@ -235,13 +235,13 @@ test "the heading stars the pages that were won, and highlights the one that's o
 
 test "the line under the title has the seed" {
   seed = each(u64(0), u64(7), u64.max_value())
-  var app = App.starting_with(sample_level(), seed, :up_to_date), session = ui.Session.new((78, 22))
+  var app = App.starting_with(sample_level(), seed, :untouched), session = ui.Session.new((78, 22))
   expect press(edit session, edit app, "\r").text().lines()[1] == "Seed {seed}"
 }
 
 test "the reason that a game isn't saved follows its seed, and fits after the longest" {
   trouble = each(Trouble.all)
-  saving = each(Saving.off(trouble), :failed(trouble))
+  saving = each(Saving.off(trouble), :failed(trouble), :blocked(trouble))
   var app = App.starting_with(sample_level(), u64.max_value(), saving)
   var session = ui.Session.new((78, 22))
   expect press(edit session, edit app, "\r").text().lines()[1]
@@ -597,7 +597,7 @@ test "each change is saved before it shows, or else the page says so and q tries
   turns: [Turn],
 ) {
   set_time_limit(120s)
-  var app = sample_book(:up_to_date), session = ui.Session.new((78, 22))
+  var app = sample_book(:untouched), session = ui.Session.new((78, 22))
   var is_full = false, is_behind = false, has_undo = [false; 12]
   app.shows_rules = false
   for turn in turns {
@@ -758,7 +758,7 @@ fn books_asked_for(edit session: ui.Session, edit app: App, keys: Str) -> List<u
 }
 
 test "> and < ask for a book from a page, won or not, and do nothing on the rules" {
-  var app = sample_book(:up_to_date), session = ui.Session.new((78, 22))
+  var app = sample_book(:untouched), session = ui.Session.new((78, 22))
   (key, seed) = each((">", u64(2)), ("<", u64(0)))
   before = copy app
   expect books_asked_for(edit session, edit app, key).is_empty() and app == before
