@@ -78,16 +78,20 @@ pub fn lock(folder: Path, seed: u64, wait: Duration) -> io.Lock {
   io.lock(lock_path(folder, seed), wait)
 }
 
-// One book's save.
-pub type SaveFile {
-  folder: Path,
-  pub readonly seed: u64,
-  // What the file may hold, if only this game has written it since it was read. There's more than
-  // one choice only after a write that failed.
-  known: List<List<u8>> = [],
-  // What it held instead, if that was damaged and is still to be set aside.
-  damaged: List<u8>? = none,
+// What a save's file may hold, if only this game has written it since it was read.
+type Expected =
+  | own(List<List<u8>>)  // There's more than one choice only after a write that failed.
+  | damaged(List<u8>)    // The book opened with this, and it's still to be set aside.
+
+fn Expected.allows(self, contents: List<u8>) -> Bool {
+  match self {
+    :own(choices) => choices.has(contents)
+    :damaged(damage) => damage == contents
+  }
 }
+
+// One book's save.
+pub type SaveFile { folder: Path, pub readonly seed: u64, expected: Expected = :own([]) }
   claim every method { @seed == old @seed }
 
 // Returns none unless this window has the book's lock.
@@ -114,11 +118,11 @@ pub fn SaveFile.open_book(edit self) -> App {
   found = @read() catch _ { return App.new(@seed, :off(:unreadable)) }
   contents = found else return App.new(@seed, :untouched)
   if save.decode(contents) is some(saved) and App.resume(saved, @seed) is some(resumed) {
-    @known = [contents]
+    @expected = :own([contents])
     return resumed
   }
 
-  @damaged = contents
+  @expected = :damaged(contents)
   App.after_damage(@seed)
 }
 
@@ -142,11 +146,17 @@ fn SaveFile.set_aside(self) {
 // Returns what the file holds, or none if there's no file. Fails if anything else is in its place.
 // The lock doesn't stop the player from copying a save in, or from deleting the lock's own file.
 pub fn SaveFile.check(self) -> List<u8>? {
-  claim if succeeds and result is some(there) { @known.has(there) or @damaged == there }
+  claim if succeeds and result is some(there) {
+    match @expected {
+      :own(choices) => choices.has(there)
+      :damaged(damage) => damage == there
+    }
+  }
+
   claim never uses files except [files.read]
 
   found = @read() catch _ { fail Trouble.unreadable }
-  if found is some(there) and not @known.has(there) and @damaged != there { fail Trouble.replaced }
+  if found is some(there) and not @expected.allows(there) { fail Trouble.replaced }
 
   // A link that leads nowhere reads as missing.
   if found is none and (io.exists(@path()) catch _ { fail Trouble.unreadable }) {
@@ -159,11 +169,13 @@ pub fn SaveFile.check(self) -> List<u8>? {
 // If this fails, or the game is killed in the middle of it, the file is still a whole save.
 pub fn SaveFile.write(edit self, saved: Save) {
   // Once a save is written, no earlier one passes for the game's own.
-  claim if succeeds { @known.size == 1 and save.decode(@known[0]) == saved }
+  claim if succeeds {
+    @expected is :own([contents]) and save.decode(contents) == saved
+  }
 
   // It only ever replaces a save of its own, and so never a damaged one.
-  claim before Snapshot.replace_if_unchanged(expected, _, _, _) {
-    if expected.bytes is some(there) { (old @known).has(there) }
+  claim before Snapshot.replace_if_unchanged(snapshot, _, _, _) {
+    if snapshot.bytes is some(there) { old @expected is :own(choices) and choices.has(there) }
   }
 
   claim never uses files except [
@@ -174,30 +186,41 @@ pub fn SaveFile.write(edit self, saved: Save) {
     record_last_seed,
   ]
 
-  var found = @check()
-  if found is not none and found == @damaged {
-    @set_aside() catch _ { fail Trouble.not_set_aside }
-    found = none
-  }
+  own_save = @make_way()
+  @replace(own_save, save.encode(saved))
+  record_last_seed(@folder, @seed)
+}
 
-  @damaged = none
+// Sets a damaged save aside. Returns the game's own save if that's in the file, or none if there's
+// no file now.
+fn SaveFile.make_way(self) -> List<u8>? {
+  found = try @check()
+  if @expected is :own(_) { return found }
+  @set_aside() catch _ { fail Trouble.not_set_aside }
+  none
+}
 
-  // A write that fails may still have taken the file's place.
-  contents = save.encode(saved)
-  @known = if found is some(there) { [there, contents] } else { [contents] }
+// Puts `contents` in the place of `found`, and notes what the file may hold afterwards.
+fn SaveFile.replace(edit self, take found: List<u8>?, take contents: List<u8>) {
+  snapshot = Snapshot { bytes: found }
   {
-    if found is none { io.make_folders(@folder) }
+    if snapshot.bytes is none { io.make_folders(@folder) }
 
     // This looks again once the new file is synced, since that can take a while.
-    Snapshot { bytes: found }.replace_if_unchanged(@path(), contents)
+    snapshot.replace_if_unchanged(@path(), contents)
   } catch e {
-    fail match e.reason {
-      :changed => Trouble.replaced
-      :full => Trouble.disk_full
-      else => Trouble.unwritable
-    }
+    // A write that fails may still have taken the file's place.
+    @expected = :own(if snapshot.bytes is some(there) { [there, contents] } else { [contents] })
+    fail trouble_for(e)
   }
 
-  @known = [contents]
-  record_last_seed(@folder, @seed)
+  @expected = :own([contents])
+}
+
+fn trouble_for(error: io.Error) -> Trouble {
+  match error.reason {
+    :changed => :replaced
+    :full => :disk_full
+    else => :unwritable
+  }
 }
