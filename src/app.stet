@@ -137,8 +137,8 @@ pub fn App.resume(saved: Save, seed: u64) -> App? {
   }
 }
 
-// Passes the whole book to `write`, if there's a change that hasn't been saved.
-pub fn App.save(edit self, write: fn(Save) fails Trouble) {
+// Asks the file to write the whole book, if there's a change that hasn't been saved.
+pub fn App.save(edit self, ask_file: fn(Request) fails Trouble) {
   claim identical(self, App { ..old self, saving: @saving })
   claim if old @saving is :due | :failed(_) {
     @saving is :up_to_date | :failed(_)
@@ -147,7 +147,7 @@ pub fn App.save(edit self, write: fn(Save) fails Trouble) {
   }
 
   if @saving is not (:due | :failed(_)) { return }
-  write(@to_save()) catch trouble {
+  ask_file(:write(@to_save())) catch trouble {
     @saving = :failed(trouble)
     return
   }
@@ -167,7 +167,7 @@ pub fn App.save_before_leaving(edit self, ask_file: fn(Request) fails Trouble) {
 
   match @saving {
     :off(_) => {}
-    :due | :failed(_) => @save(saved => ask_file(:write(saved)))
+    :due | :failed(_) => @save(ask_file)
     :up_to_date => ask_file(:check) catch trouble { @saving = :failed(trouble) }
     :untouched | :blocked(_) => {
       @saving = :untouched

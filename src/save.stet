@@ -11,6 +11,7 @@ pub data SavedPage { has_star: Bool = false, moves: List<Move> = [] }
 pub Save is Bytes { is_saved = true }
 
 // What a game can ask of its file. Either fails if something else has taken the save's place.
+// They share one callback, since two closures can't both borrow a file that one of them edits.
 pub type Request = write(Save) | check
 
 // Why a game is "Not saved". A reason has to fit on the line after the longest seed.

@@ -80,7 +80,7 @@ fn Watched.play(edit self, key: Str, change: fn(edit App)) {
   change(edit @book)
 
   var changed: List<u8>? = none
-  @book.save(saved => changed = save.encode(saved))
+  @book.save(request => if request is :write(saved) { changed = save.encode(saved) })
   if changed is some(contents) {
     @contents = contents
     @expect_write(before, contents)

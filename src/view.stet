@@ -8,7 +8,7 @@ import ./game { Game, Refusal }
 import ./garden
 import ./palette
 import ./rules_screen
-import ./save { Request, Save, Trouble }
+import ./save { Request, Trouble }
 import ./scene
 
 const columns = 78
@@ -63,7 +63,7 @@ pub fn show(edit app: App, ask_file: fn(Request) fails Trouble, is_busy: fn(u64)
         }
       }
 
-      play(edit app, saved => ask_file(:write(saved)))
+      play(edit app, ask_file)
     } else if app.question is some(exit) {
       ui.text(question_for(exit), style: palette.bad)
     } else {
@@ -108,11 +108,11 @@ fn chosen_book(app: App) -> u64? {
   none
 }
 
-fn play(edit app: App, write: fn(Save) fails Trouble) {
+fn play(edit app: App, ask_file: fn(Request) fails Trouble) {
   if app.shows_rules { handle_rules_keys(edit app) } else { handle_keys(edit app) }
 
   // This comes between the keys and the drawing, so that a change is saved before it shows.
-  if app.saving is :due { app.save(write) }
+  if app.saving is :due { app.save(ask_file) }
 
   // The timer's only job is to make the view run again.
   _ = ui.every("rain", beat_time)

@@ -3,6 +3,7 @@ import ./app { Saving, sample_book }
 import ./cells
 import ./level { Level }
 import ./samples { sample_level }
+import ./save { Save }
 
 const left = "\x1b[D"
 const right = "\x1b[C"
