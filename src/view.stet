@@ -1,11 +1,11 @@
-// What the screen shows, and what each key does.
+// What the screen shows.
 import extra/term_ui as ui
-import extra/tui { Frame, Key, Style }
+import extra/tui { Frame, Style }
 import ./app { App, Exit, Notice }
 import ./book
-import ./cursor { Direction }
 import ./game { Game, Refusal }
 import ./garden
+import ./keyboard
 import ./palette
 import ./rules_screen
 import ./save { Request, Trouble }
@@ -22,13 +22,6 @@ table question_for(exit: Exit) -> Str {
   :book(_) => "Change books and lose your progress? Press y to go, or any other key to stay."
 }
 
-const arrows: List<(Key, Direction)> = [
-  (:left, :left),
-  (:right, :right),
-  (:up, :up),
-  (:down, :down),
-]
-
 // This runs again after every key or timer, so it changes the state only inside a handler.
 // `ask_file` reaches the book's save, and `is_busy` says whether another window has a seed's book
 // open. Returns the seed of the book to open next, if the player is leaving this one.
@@ -36,121 +29,39 @@ pub fn show(edit app: App, ask_file: fn(Request) fails Trouble, is_busy: fn(u64)
   claim app.seed == old app.seed
 
   var next_book: u64? = none
-  if app.question is some(exit) {
-    if is_confirmed(edit app) {
-      match exit {
-        :quit => ui.quit()
-        :book(seed) => next_book = seed
-      }
-    }
-  } else if ui.is_pressed(:char('q')) {
-    app.save_before_leaving(ask_file)
-    if app.try_to_leave(:quit) { ui.quit() }
-  }
-
-  // The game's keys don't work in a small window, since the player couldn't see what they did.
   ui.with_size((width, height) => {
-    if width >= columns and height >= rows {
-      if app.busy_seed is not none { forget_busy_seed_at_a_key(edit app) }
-      if not app.shows_rules and chosen_book(app) is some(seed) {
-        app.save_before_leaving(ask_file)
-
-        // A book that she can't have is refused at once, with no question.
-        if is_busy(seed) {
-          app.busy_seed = seed
-        } else if app.try_to_leave(:book(seed)) {
-          next_book = seed
-        }
-      }
-
-      play(edit app, ask_file)
-    } else if app.question is some(exit) {
-      ui.text(question_for(exit), style: palette.bad)
-    } else {
-      ui.label("The window is too small.")
-      ui.label("It needs {columns} by {rows}.")
+    fits = width >= columns and height >= rows
+    match keyboard.handle(edit app, fits, ask_file, is_busy) {
+      some(:quit) => ui.quit()
+      some(:book(seed)) => next_book = seed
+      none => {}
     }
+
+    // This comes between the keys and the drawing, so that a change is saved before it shows.
+    if app.saving is :due { app.save(ask_file) }
+
+    if fits { show_game(app) } else { show_small_window(app) }
   })
 
   next_book
 }
 
-// The question takes each key before the game can, and any answer takes it away.
-fn is_confirmed(edit app: App) -> Bool {
-  var is_yes = false
-  ui.intercept_keys(event => {
-    match event {
-      :key(:char('c' | 'z'), :ctrl) => return false  // term_ui ends or suspends the program.
-      :key(:char('y' | 'Y'), :plain) => is_yes = true
-      :key(_, _) => {}
-      else => return false
-    }
-
-    app.drop_question()
-    true
-  })
-
-  is_yes
+fn show_small_window(app: App) {
+  if app.question is some(exit) {
+    ui.text(question_for(exit), style: palette.bad)
+  } else {
+    ui.label("The window is too small.")
+    ui.label("It needs {columns} by {rows}.")
+  }
 }
 
-// The key goes on to do what it usually does.
-fn forget_busy_seed_at_a_key(edit app: App) {
-  ui.intercept_keys(event => {
-    if event is :key(_, _) { app.busy_seed = none }
-    false
-  })
-}
-
-// The seeds go round, so 0 comes after the largest.
-fn chosen_book(app: App) -> u64? {
-  if ui.is_pressed(:char('>')) { return app.seed +% 1 }
-  if ui.is_pressed(:char('<')) { return app.seed -% 1 }
-  none
-}
-
-fn play(edit app: App, ask_file: fn(Request) fails Trouble) {
-  if app.shows_rules { handle_rules_keys(edit app) } else { handle_keys(edit app) }
-
-  // This comes between the keys and the drawing, so that a change is saved before it shows.
-  if app.saving is :due { app.save(ask_file) }
-
+fn show_game(app: App) {
   // The timer's only job is to make the view run again.
   _ = ui.every("rain", beat_time)
   beat = ui.elapsed().ms() / beat_time.ms()
   ui.canvas((edit frame) => {
     frame.put_frame((frame.columns - columns) / 2, (frame.rows - rows) / 2, draw(app, beat))
   })
-}
-
-fn handle_rules_keys(edit app: App) {
-  for key in [Key.enter, Key.escape, Key.char(' '), Key.char('?')] {
-    if ui.is_pressed(key) { app.shows_rules = false }
-  }
-}
-
-fn handle_keys(edit app: App) {
-  for (key, direction) in arrows {
-    if ui.is_pressed(key) { app.move(direction) }
-  }
-
-  for choice, digit in "123456789".char_list() {
-    if ui.is_pressed(:char(digit)) { app.reword(:place(choice)) }
-  }
-
-  if ui.is_pressed(:char(' ')) { app.reword(:cycle) }
-  if is_backspace_pressed() or ui.is_pressed(:char('0')) { app.reword(:restore) }
-  if ui.is_pressed(:char('h')) { app.hint() }
-  if ui.is_pressed(:char('u')) { app.undo() }
-  if ui.is_pressed(:char('r')) { app.restart() }
-  if ui.is_pressed(:enter) { app.go_on() }
-  if ui.is_pressed(:char('n')) { app.turn(1) }
-  if ui.is_pressed(:char('p')) { app.turn(-1) }
-  if ui.is_pressed(:char('?')) { app.shows_rules = true }
-}
-
-// Some terminals send Backspace as Ctrl-H.
-fn is_backspace_pressed() -> Bool {
-  ui.is_pressed(:backspace) or ui.is_pressed(:char('h'), mods: :ctrl)
 }
 
 fn draw(app: App, beat: Int) -> Frame {

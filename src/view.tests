@@ -1,4 +1,5 @@
 // A Session runs the view with no terminal.
+import extra/tui { Key }
 import ./app { Saving, sample_book }
 import ./cells
 import ./level { Level }
