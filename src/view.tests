@@ -1,36 +1,79 @@
-// A Session runs the view with no terminal.
+// These tests take keys through the whole view, and so cover keyboard.stet too.
 import extra/tui { Key }
 import ./app { Saving, sample_book }
 import ./cells
 import ./level { Level }
 import ./samples { sample_level }
-import ./save { Save }
+import ./screen { down, left, quit_question, right, selected, status, up }
 
-const left = "\x1b[D"
-const right = "\x1b[C"
-const up = "\x1b[A"
-const down = "\x1b[B"
 const ctrl_c: u8 = 3
 
-// This is for a game whose saving is off, as it is unless a test turns it on.
-fn render(edit session: ui.Session, edit app: App) -> Frame {
-  session.render((edit provider) => with ui.View = edit provider {
-    _ = show(edit app, _ => panic("it tried to save"), _ => false)
-  })
+// A game in a window that needs no terminal or disk.
+type Window {
+  app: App,
+  session: ui.Session,
+  is_disk_full: Bool = false,
+  // What the view asked for while it was last rendered.
+  requests: List<Request> = [],
+  next_books: List<u64> = [],
 }
 
-// Returns an app that's past the rules.
-fn playing(level: Level) -> App {
-  var app = App.starting_with(level, 1)
-  app.shows_rules = false
-  app
+fn start(take app: App, size: (Int, Int) = (78, 22), on_rules: Bool = false) -> Window {
+  var window = Window { app, session: ui.Session.new(size) }
+  window.app.shows_rules = on_rules
+  window
 }
+
+// Returns a book that has this level on its first page, and isn't saved.
+fn book_of(level: Level) -> App { App.starting_with(level, 1) }
+
+// Runs the view on all that has been sent to the window.
+fn Window.render(edit self) -> Frame {
+  (@requests, @next_books) = ([], [])
+  frame = @session.render((edit provider) => with ui.View = edit provider {
+    next_book = show(
+      edit @app,
+      request => {
+        @requests.push(request)
+        if @is_disk_full and request is :write(_) { fail Trouble.disk_full }
+      },
+      _ => false,
+    )
+
+    if next_book is some(seed) { @next_books.push(seed) }
+  })
+
+  if @app.saving is :off(_) { expect @requests.is_empty() }
+  frame
+}
+
+fn Window.press(edit self, keys: Str) -> Frame {
+  @session.send_keys(keys)
+  @render()
+}
+
+fn Window.send(edit self, event: tui.Event) -> Frame {
+  @session.send_event(event)
+  @render()
+}
+
+fn Window.resize(edit self, size: (Int, Int)) -> Frame {
+  @session.resize(size)
+  @render()
+}
+
+// Returns the seeds of the books that these keys ask for.
+fn Window.books_asked_for(edit self, keys: Str) -> List<u64> {
+  _ = @press(keys)
+  @next_books
+}
+
+fn Window.has_quit(self) -> Bool { @session.has_quit() }
 
 // Returns the sample level's screen after these keys are typed.
 fn frame_after(keys: Str) -> Frame {
-  var app = playing(sample_level()), session = ui.Session.new((80, 24))
-  session.send_keys(keys)
-  render(edit session, edit app)
+  var window = start(book_of(sample_level()), (80, 24))
+  window.press(keys)
 }
 
 fn screen_after(keys: Str) -> Text { frame_after(keys).text() }
@@ -150,9 +193,8 @@ test "the space bar says why it can't try a word" {
   var puzzle = samples.sample_puzzle()
   _ = puzzle.bank.remove(samples.wren)
   level = Level.checked(puzzle, sample_level().solution) else panic("plump still wins")
-  var app = playing(level), session = ui.Session.new((80, 24))
-  session.send_keys("{right} {right} ")
-  expect render(edit session, edit app).text().contains("Every word of this kind is in use")
+  var window = start(book_of(level), (80, 24))
+  expect window.press("{right} {right} ").text().contains("Every word of this kind is in use")
 }
 
 test "typing letters or spaces of one's own changes nothing" {
@@ -166,39 +208,35 @@ test "a win is announced, and further swaps can't spoil it" {
 }
 
 test "a screen of any size can be drawn" (width: u8, height: u8) {
-  var app = playing(sample_level())
-  var session = ui.Session.new((Int(width), Int(height)))
-  screen = render(edit session, edit app).text()
+  var window = start(sample_book(), (Int(width), Int(height)))
+  screen = window.render().text()
   expect screen.contains("Word bank") == (width >= 78 and height >= 22)
 }
 
 test "a window that's too small doesn't play the game unseen" {
-  var app = App.new(1), session = ui.Session.new((80, 20))
-  session.send_keys("\r ")
-  expect render(edit session, edit app).text().contains("too small")
-  expect app.solved.is_empty() and app.game.changes_left() == 1 and app.shows_rules
+  var window = start(App.new(1), (80, 20), on_rules: true)
+  expect window.press("\r ").text().contains("too small")
+  expect window.app.solved.is_empty()
+    and window.app.game.changes_left() == 1
+    and window.app.shows_rules
 }
 
 test "q quits a window that's too small" {
-  var app = playing(sample_level()), session = ui.Session.new((40, 10))
-  session.send_keys("q")
-  _ = render(edit session, edit app)
-  expect session.has_quit()
+  var window = start(sample_book(), (40, 10))
+  _ = window.press("q")
+  expect window.has_quit()
 }
 
 test "keys stop as the window shrinks, and work again as soon as it grows" {
-  var app = playing(sample_level()), session = ui.Session.new((80, 24))
-  session.send_keys(right)
-  _ = render(edit session, edit app)
+  var window = start(sample_book(), (80, 24))
+  _ = window.press(right)
 
-  session.resize(each((77, 24), (80, 21)))
-  session.send_keys("3n")
-  _ = render(edit session, edit app)
+  window.session.resize(each((77, 24), (80, 21)))
+  _ = window.press("3n")
 
-  session.resize((80, 24))
-  session.send_keys("2")
-  expect render(edit session, edit app).text() == screen_after("{right}2")
-  expect session.next_timeout() == beat_time
+  window.session.resize((80, 24))
+  expect window.press("2").text() == screen_after("{right}2")
+  expect window.session.next_timeout() == beat_time
 }
 
 test "the status says why a paragraph hasn't won" {
@@ -207,11 +245,11 @@ test "the status says why a paragraph hasn't won" {
 }
 
 test "the rain keeps falling with no keys pressed" {
-  var app = playing(sample_level()), session = ui.Session.new((80, 24))
-  before = render(edit session, edit app).text()
-  expect session.next_timeout() == beat_time
-  session.advance(beat_time)
-  expect render(edit session, edit app).text() != before
+  var window = start(sample_book(), (80, 24))
+  before = window.render().text()
+  expect window.session.next_timeout() == beat_time
+  window.session.advance(beat_time)
+  expect window.render().text() != before
 }
 
 test "Enter goes on only after a win, and a page is found as it was left" {
@@ -226,27 +264,25 @@ test "a page keeps its star after a restart" {
 }
 
 test "the heading stars the pages that were won, and highlights the one that's open" {
-  var app = playing(sample_level()), session = ui.Session.new((78, 22))
-  session.send_keys("nn")
-  follow_hints(edit session, edit app)
-  session.send_keys("n")
-  marks = cells.of(render(edit session, edit app))[0][side_column..]
+  var window = start(book_of(sample_level()))
+  _ = window.press("nn")
+  follow_hints(edit window)
+  marks = cells.of(window.press("n"))[0][side_column..]
   expect marks.map(cell => cell.mark).join("").trim() == "· · * · · · · · · · · ·"
   expect marks.find_where(cell => cell.style.reverse) == 6
 }
 
 test "the line under the title has the seed" {
   seed = each(u64(0), u64(7), u64.max_value())
-  var app = App.starting_with(sample_level(), seed, :untouched), session = ui.Session.new((78, 22))
-  expect press(edit session, edit app, "\r").text().lines()[1] == "Seed {seed}"
+  var window = start(App.starting_with(sample_level(), seed, :untouched), on_rules: true)
+  expect window.press("\r").text().lines()[1] == "Seed {seed}" and window.requests.is_empty()
 }
 
 test "the reason that a game isn't saved follows its seed, and fits after the longest" {
   trouble = each(Trouble.all)
   saving = each(Saving.off(trouble), :failed(trouble), :blocked(trouble))
-  var app = App.starting_with(sample_level(), u64.max_value(), saving)
-  var session = ui.Session.new((78, 22))
-  expect press(edit session, edit app, "\r").text().lines()[1]
+  var window = start(App.starting_with(sample_level(), u64.max_value(), saving), on_rules: true)
+  expect window.press("\r").text().lines()[1]
     == "Seed 18446744073709551615   Not saved: {trouble.reason}"
 }
 
@@ -258,17 +294,15 @@ test "a hint selects a word, and a second says what to put there" {
 }
 
 // Types the keys that the hints on the screen name, until the page is won.
-fn follow_hints(edit session: ui.Session, edit app: App) {
-  for _ in 0..2 * app.game.level.puzzle.max_changes {
-    if app.game.is_won() { return }
-    session.send_keys("hh")
-    screen = render(edit session, edit app).text()
+fn follow_hints(edit window: Window) {
+  for _ in 0..2 * window.app.game.level.puzzle.max_changes {
+    if window.app.game.is_won() { return }
+    screen = window.press("hh").text()
     answer = screen.cut_text("Press ").1 else panic("there's no hint in {screen}")
-    session.send_keys(answer[..1])
-    _ = render(edit session, edit app)
+    _ = window.press(answer[..1])
   }
 
-  expect app.game.is_won()
+  expect window.app.game.is_won()
 }
 
 // The status line counts what the picture shows, and nothing is cut off or drawn over.
@@ -292,27 +326,29 @@ fn check_screen(screen: Text, app: App) {
 
 test "the bank and the status agree with the picture, on every page" {
   set_time_limit(120s)
-  var app = playing(book.level(each(0..12), 1)), session = ui.Session.new((78, 22))
+  var window = start(book_of(book.level(each(0..12), 1)))
   for _ in 0..12 {
-    session.send_keys("{right} ")
-    screen = render(edit session, edit app).text()
-    if app.notice is none { check_screen(screen, app) } else { session.send_keys("r") }
+    screen = window.press("{right} ").text()
+    if window.app.notice is none {
+      check_screen(screen, window.app)
+    } else {
+      window.session.send_keys("r")
+    }
   }
 
-  follow_hints(edit session, edit app)
-  won = render(edit session, edit app)
-  check_screen(won.text(), app)
-  check_offers(won, app.game)
+  follow_hints(edit window)
+  won = window.render()
+  check_screen(won.text(), window.app)
+  check_offers(won, window.app.game)
 }
 
 test "the whole book can be won from the keyboard" {
   set_time_limit(120s)
-  var app = playing(book.level(0, 1)), session = ui.Session.new((78, 22))
+  var window = start(book_of(book.level(0, 1)))
   for page in 0..12 {
-    expect app.page == page and not app.game.is_won()
-    follow_hints(edit session, edit app)
-    session.send_keys("\r")
-    expect render(edit session, edit app).text().contains("The End.") == (page == 11)
+    expect window.app.page == page and not window.app.game.is_won()
+    follow_hints(edit window)
+    expect window.press("\r").text().contains("The End.") == (page == 11)
   }
 }
 
@@ -337,12 +373,12 @@ test "whatever was typed, the words are the level's own, and hints still lead to
 ) {
   set_time_limit(120s)
   level = book.level(2, u64(seed))
-  var app = playing(level), session = ui.Session.new((78, 22))
-  for keypress in keypresses { session.send_keys(bytes_of(keypress)) }
-  _ = render(edit session, edit app)
+  var window = start(book_of(level))
+  for keypress in keypresses { window.session.send_keys(bytes_of(keypress)) }
+  _ = window.render()
 
   var changed = 0
-  for at, token in app.game.lines().join(" ").split(' ').list() {
+  for at, token in window.app.game.lines().join(" ").split(' ').list() {
     slot = level.puzzle.slots[at]
     word = token.trim_suffix(slot.punctuation)
     if word == slot.word { continue }
@@ -351,7 +387,7 @@ test "whatever was typed, the words are the level's own, and hints still lead to
   }
 
   expect changed <= level.puzzle.max_changes
-  follow_hints(edit session, edit app)
+  follow_hints(edit window)
 }
 
 // These are on both sides of the smallest window that the game fits in.
@@ -361,23 +397,23 @@ type Height = Int where 20 <= it <= 23
 // The keys come from the view itself, so one that's added later is tried too.
 test "a key acts only on what the player can see" (steps: [(Width, Height, u8)]) {
   set_time_limit(120s)
-  var app = playing(sample_level()), session = ui.Session.new((80, 24))
+  var window = start(book_of(sample_level()), (80, 24))
   for (width, height, choice) in steps {
-    session.resize((width, height))
-    screen = render(edit session, edit app).text()
-    var before = copy app
+    screen = window.resize((width, height)).text()
+    var before = copy window.app
 
     // A question shows in any window, and a key takes it away.
     if screen.contains("lose your progress?") { before.drop_question() }
 
-    events = session.active_events().filter(event => event is not :key(:char('q'), _))
-    session.send_event(events[Int(choice) % events.size])
-    _ = render(edit session, edit app)
+    events = window.session.active_events().filter(event => event is not :key(:char('q'), _))
+    _ = window.send(events[Int(choice) % events.size])
 
     if screen.contains("Printers") {
-      expect app.game == before.game and app.selected == before.selected and app.page == before.page
+      expect window.app.game == before.game
+        and window.app.selected == before.selected
+        and window.app.page == before.page
     } else if not screen.contains("Word bank") {
-      expect app == before
+      expect window.app == before
     }
   }
 }
@@ -388,51 +424,35 @@ test "the rules take no edits, and closing them does nothing else" {
 }
 
 test "q quits from the rules or a page, and q and then y from a win" {
-  var app = playing(sample_level()), session = ui.Session.new((80, 24))
+  var window = start(sample_book(), (80, 24))
   (before, keys) = each(("?", "q"), ("", "q"), ("1q", "y"), ("1q", "Y"))
-  session.send_keys(before)
-  _ = render(edit session, edit app)
-  expect not session.has_quit()
-  session.send_keys(keys)
-  _ = render(edit session, edit app)
-  expect session.has_quit()
-}
-
-const question = "Quit and lose your progress? Press y to quit, or any other key to stay."
-
-// Returns an app that's past the rules, and has no page to build.
-fn playing_sample_book() -> App {
-  var app = sample_book()
-  app.shows_rules = false
-  app
-}
-
-fn press(edit session: ui.Session, edit app: App, keys: Str) -> Frame {
-  session.send_keys(keys)
-  render(edit session, edit app)
+  _ = window.press(before)
+  expect not window.has_quit()
+  _ = window.press(keys)
+  expect window.has_quit()
 }
 
 // Reads the question across the lines that it's wrapped to.
-fn asks(frame: Frame) -> Bool { frame.text().words().list().join(" ").contains(question) }
+fn asks(frame: Frame) -> Bool {
+  frame.text().words().list().join(" ").contains(quit_question)
+}
 
 // The keys are each one that the view listens for, and each that a terminal sends as one byte.
 test "no single key but Ctrl-C ends a game that has something to lose" {
-  var app = playing_sample_book(), session = ui.Session.new((78, 22))
-  _ = press(edit session, edit app, each("1", "1u", "{right}2", "{right}20", "{right}2n", "1u?"))
-  session.resize(each((78, 22), (40, 10)))
-  _ = render(edit session, edit app)
+  var window = start(sample_book())
+  _ = window.press(each("1", "1u", "{right}2", "{right}20", "{right}2n", "1u?"))
+  _ = window.resize(each((78, 22), (40, 10)))
 
-  for event in session.active_events() {
-    var tried_app = copy app, tried_session = copy session
-    tried_session.send_event(event)
-    _ = render(edit tried_session, edit tried_app)
-    expect not tried_session.has_quit()
+  for event in window.session.active_events() {
+    var tried = copy window
+    _ = tried.send(event)
+    expect not tried.has_quit()
   }
 
   for byte in u8(0)..128 {
-    var tried_app = copy app, tried_session = copy session
-    expect books_asked_for(edit tried_session, edit tried_app, "{Char(byte)}").is_empty()
-    expect tried_session.has_quit() == (byte == ctrl_c)
+    var tried = copy window
+    expect tried.books_asked_for("{Char(byte)}").is_empty()
+    expect tried.has_quit() == (byte == ctrl_c)
   }
 }
 
@@ -459,46 +479,43 @@ test "q asks just when there's something to lose, y quits, and any other key cha
   key: Key,
 ) {
   set_time_limit(120s)
-  var app = playing_sample_book(), session = ui.Session.new((78, 22))
+  var window = start(sample_book())
   var has_won = false, has_undo = [false; 12]
   for move in moves {
-    _ = press(edit session, edit app, keys_of(move))
-    if app.game.is_won() { has_won = true }
-    has_undo[app.page] = would_undo(app.game)
+    _ = window.press(keys_of(move))
+    if window.app.game.is_won() { has_won = true }
+    has_undo[window.app.page] = would_undo(window.app.game)
   }
 
-  session.resize((width, height))
-  screen = render(edit session, edit app).runs()
-  before = copy app
-  asked = press(edit session, edit app, "q")
+  screen = window.resize((width, height)).runs()
+  before = copy window.app
+  asked = window.press("q")
   if not has_won and not has_undo.has(true) {
-    expect session.has_quit()
+    expect window.has_quit()
     return
   }
 
-  expect asks(asked) and not session.has_quit()
-  session.send_event(:key(key, :plain))
-  answered = render(edit session, edit app)
-  expect session.has_quit() == (key is :char('y' | 'Y'))
-  if not session.has_quit() { expect answered.runs() == screen and app == before }
+  expect asks(asked) and not window.has_quit()
+  answered = window.send(:key(key, :plain))
+  expect window.has_quit() == (key is :char('y' | 'Y'))
+  if not window.has_quit() { expect answered.runs() == screen and window.app == before }
 }
 
 test "a key that stays does nothing else, whatever it usually does" {
-  var app = playing_sample_book(), session = ui.Session.new((78, 22))
-  screen = press(edit session, edit app, each("{right}2h", "{right}21", "1", "1?")).runs()
-  before = copy app
-  for event in session.active_events() {
-    expect asks(press(edit session, edit app, "q"))
-    session.send_event(event)
-    expect render(edit session, edit app).runs() == screen and app == before
+  var window = start(sample_book())
+  screen = window.press(each("{right}2h", "{right}21", "1", "1?")).runs()
+  before = copy window.app
+  for event in window.session.active_events() {
+    expect asks(window.press("q"))
+    expect window.send(event).runs() == screen and window.app == before
   }
 
   // These are Escape, Ctrl-L, Ctrl-Y, Alt-Y, Shift-Tab, F1 and a letter that isn't ASCII.
   for keys in ["\x1b", "\x0c", "\x19", "\x1by", "\x1b[Z", "\x1bOP", "é"] {
-    expect press(edit session, edit app, "q{keys}").runs() == screen and app == before
+    expect window.press("q{keys}").runs() == screen and window.app == before
   }
 
-  expect not session.has_quit()
+  expect not window.has_quit()
 }
 
 test "neither a paste nor Ctrl-Z is an answer" {
@@ -509,7 +526,7 @@ test "neither a paste nor Ctrl-Z is an answer" {
 test "the question replaces only the status line, or the last line of the rules" {
   (keys, row) = each(("{right}2", 19), ("{right}2hh", 19), ("1", 19), ("1?", 22))
   var lines = screen_after(keys).lines().map(line => "{line}")
-  lines[row] = " {question}"
+  lines[row] = " {quit_question}"
   expect screen_after("{keys}q").lines().join("\n") == lines.join("\n")
 }
 
@@ -517,28 +534,26 @@ test "the question outlasts any resize, and is whole wherever there's room" (
   width: u8,
   height: u8,
 ) {
-  var app = playing(sample_level()), session = ui.Session.new((80, 24))
-  asked = press(edit session, edit app, "1q").text()
-  session.resize((Int(width), Int(height)))
-  resized = render(edit session, edit app)
+  var window = start(sample_book(), (80, 24))
+  asked = window.press("1q").text()
+  resized = window.resize((Int(width), Int(height)))
   if (width >= 9 and height >= 11) or (width >= 40 and height >= 2) { expect asks(resized) }
 
-  session.resize((80, 24))
-  expect render(edit session, edit app).text() == asked and not session.has_quit()
+  expect window.resize((80, 24)).text() == asked and not window.has_quit()
 }
 
 test "a tiny window shows the start of the question" {
-  var app = playing(sample_level()), session = ui.Session.new((80, 24))
-  _ = press(edit session, edit app, "1")
-  session.resize((10, 3))
-  expect press(edit session, edit app, "q").text() == "Quit and\nlose your\nprogress?…"
+  var window = start(sample_book(), (80, 24))
+  _ = window.press("1")
+  window.session.resize((10, 3))
+  expect window.press("q").text() == "Quit and\nlose your\nprogress?…"
 }
 
 test "a won page doesn't light words that can't be swapped in" {
-  var app = App.new(1), session = ui.Session.new((78, 22))
-  won = press(edit session, edit app, "\r ")
+  var window = start(App.new(1), on_rules: true)
+  won = window.press("\r ")
   expect not won.text().contains("+5") and not won.text().contains("put back")
-  expect press(edit session, edit app, right).runs() == won.runs()
+  expect window.press(right).runs() == won.runs()
 }
 
 const usual_foot = """
@@ -568,11 +583,11 @@ fn check_offers(frame: Frame, game: Game) {
   }
 }
 
-fn check_locked(edit session: ui.Session, edit app: App) {
-  screen = render(edit session, edit app).runs()
-  before = copy app
+fn check_locked(edit window: Window) {
+  screen = window.render().runs()
+  before = copy window.app
   for keys in [left, right, up, down, "1", "2", "3", "9", " ", "0", "\x7f", "\x08", "h"] {
-    expect press(edit session, edit app, keys).runs() == screen and app == before
+    expect window.press(keys).runs() == screen and window.app == before
   }
 }
 
@@ -580,13 +595,13 @@ test "however a page came to be won, it's locked and looks it, until it stops wi
   moves: [Move],
 ) {
   set_time_limit(120s)
-  var app = playing_sample_book(), session = ui.Session.new((78, 22))
-  _ = press(edit session, edit app, each("", "1", "1r", "1n"))
+  var window = start(sample_book())
+  _ = window.press(each("", "1", "1r", "1n"))
   for move in moves {
-    frame = press(edit session, edit app, keys_of(move))
-    if app.shows_rules { continue }
-    check_offers(frame, app.game)
-    if app.game.is_won() { check_locked(edit session, edit app) }
+    frame = window.press(keys_of(move))
+    if window.app.shows_rules { continue }
+    check_offers(frame, window.app.game)
+    if window.app.game.is_won() { check_locked(edit window) }
   }
 }
 
@@ -599,58 +614,40 @@ test "each change is saved before it shows, or else the page says so and q tries
   turns: [Turn],
 ) {
   set_time_limit(120s)
-  var app = sample_book(:untouched), session = ui.Session.new((78, 22))
-  var is_full = false, is_behind = false, has_undo = [false; 12]
-  app.shows_rules = false
+  var window = start(sample_book(:untouched))
+  var is_behind = false, has_undo = [false; 12]
   for turn in turns {
     match turn {
-      :play(move) => session.send_keys(keys_of(move))
-      :quit => session.send_keys("q")
-      :fill_disk => is_full = true
-      :free_disk => is_full = false
+      :play(move) => window.session.send_keys(keys_of(move))
+      :quit => window.session.send_keys("q")
+      :fill_disk => window.is_disk_full = true
+      :free_disk => window.is_disk_full = false
     }
 
-    before = kept(app)
-    var offered = List<Save>()
-    frame = session.render((edit provider) => with ui.View = edit provider {
-      _ = show(
-        edit app,
-        request => {
-          :write(saved) = request else return
-          offered.push(saved)
-          if is_full { fail Trouble.disk_full }
-        },
-        _ => false,
-      )
-    })
-
-    if kept(app) != before or (turn is :quit and is_behind) {
+    before = kept(window.app)
+    frame = window.render()
+    offered =
+      window.requests.filter_map(request => if request is :write(saved) { saved } else { none })
+    if kept(window.app) != before or (turn is :quit and is_behind) {
       [saved] = offered else panic("it saves once")
-      expect saved.open_page == app.page and saved.pages[app.page].moves == app.game.moves
-      expect every page in 0..12 { saved.pages[page].has_star == app.solved.has(page) }
-      is_behind = is_full
+      expect saved.open_page == window.app.page
+        and saved.pages[window.app.page].moves == window.app.game.moves
+      expect every page in 0..12 { saved.pages[page].has_star == window.app.solved.has(page) }
+      is_behind = window.is_disk_full
     } else {
       expect offered.is_empty()
     }
 
-    has_undo[app.page] = would_undo(app.game)
-    if not app.shows_rules { expect frame.text().contains("Not saved") == is_behind }
+    has_undo[window.app.page] = would_undo(window.app.game)
+    if not window.app.shows_rules { expect frame.text().contains("Not saved") == is_behind }
     if turn is :quit {
-      expect asks(frame) == (is_behind and (has_undo.has(true) or not app.solved.is_empty()))
-      expect session.has_quit() == not asks(frame)
-      if session.has_quit() { return }
-      _ = press(edit session, edit app, "x")
+      expect asks(frame) == (is_behind and (has_undo.has(true) or not window.app.solved.is_empty()))
+      expect window.has_quit() == not asks(frame)
+      if window.has_quit() { return }
+      _ = window.press("x")
+      expect window.requests.is_empty()
     }
   }
-}
-
-// The rest of these tests play seed 1 from the rules, in the smallest window that fits.
-fn new_game() -> (ui.Session, App) { (ui.Session.new((78, 22)), App.new(1)) }
-
-fn status(frame: Frame) -> Text { frame.text().lines()[18] }
-
-fn selected_word(frame: Frame) -> Text? {
-  cells.styled(frame, style => style.reverse and style.underline).first()
 }
 
 // Returns the lines of the bank, or just its lit ones, with single spaces.
@@ -662,168 +659,148 @@ fn bank_lines(frame: Frame, only_lit: Bool = false) -> List<Text> {
 }
 
 test "q quits at once if nothing was changed, or it was all undone" {
-  var (session, app) = new_game()
-  _ = press(edit session, edit app, each("\r{right}hn", "\r{right}1u"))
-  expect not session.has_quit()
-  _ = press(edit session, edit app, "q")
-  expect session.has_quit()
+  var window = start(App.new(1), on_rules: true)
+  _ = window.press(each("\r{right}hn", "\r{right}1u"))
+  expect not window.has_quit()
+  _ = window.press("q")
+  expect window.has_quit()
 }
 
 test "a swap is worth a question, and 0 or q only takes that away" {
-  var (session, app) = new_game()
-  asked = press(edit session, edit app, "\r{right}1q")
-  expect status(asked) == question and selected_word(asked) == "thimble"
+  var window = start(App.new(1), on_rules: true)
+  asked = window.press("\r{right}1q")
+  expect status(asked) == quit_question and selected(asked) == ["thimble"]
 
   for keys in ["0", "qq"] {
-    stayed = press(edit session, edit app, keys)
+    stayed = window.press(keys)
     expect status(stayed) == "Flowers watered: 1 of 1. Rain is getting in the ink!"
-    expect selected_word(stayed) == "thimble" and not session.has_quit()
+    expect selected(stayed) == ["thimble"] and not window.has_quit()
   }
 
-  _ = press(edit session, edit app, "qy")
-  expect session.has_quit()
+  _ = window.press("qy")
+  expect window.has_quit()
 }
 
 test "an undo on another page is worth a question" {
-  var (session, app) = new_game()
-  asked = press(edit session, edit app, "\r{right}1rnq")
+  var window = start(App.new(1), on_rules: true)
+  asked = window.press("\r{right}1rnq")
   expect asks(asked) and asked.text().starts_with("Page 2:")
-  stayed = press(edit session, edit app, "n")
+  stayed = window.press("n")
   expect not asks(stayed) and stayed.text().starts_with("Page 2:")
 }
 
 test "a star alone is worth a question" {
-  var (session, app) = new_game()
-  expect asks(press(edit session, edit app, "\r uq")) and not app.game.can_undo()
+  var window = start(App.new(1), on_rules: true)
+  expect asks(window.press("\r uq")) and not window.app.game.can_undo()
 }
 
 test "Enter takes the question away, and leaves the rules up" {
-  var (session, app) = new_game()
-  expect asks(press(edit session, edit app, "\r ?q"))
-  stayed = press(edit session, edit app, "\r")
+  var window = start(App.new(1), on_rules: true)
+  expect asks(window.press("\r ?q"))
+  stayed = window.press("\r")
   expect not asks(stayed) and stayed.text().contains("Printers")
   expect stayed.text().ends_with("Press Enter to play, or q to quit.")
 }
 
 test "a question that's asked in a small window is still up in a large one" {
-  var (session, app) = new_game()
-  _ = press(edit session, edit app, "\r ")
-  session.resize((40, 10))
-  expect asks(press(edit session, edit app, "q"))
-  session.resize((78, 22))
-  expect status(render(edit session, edit app)) == question
-  stayed = press(edit session, edit app, "u").text()
+  var window = start(App.new(1), on_rules: true)
+  _ = window.press("\r ")
+  window.session.resize((40, 10))
+  expect asks(window.press("q"))
+  expect status(window.resize((78, 22))) == quit_question
+  stayed = window.press("u").text()
   expect stayed.contains("Every flower is watered") and stayed.contains("slept│under")
 }
 
-fn check_first_page_is_locked(edit session: ui.Session, edit app: App) {
-  frame = render(edit session, edit app)
+fn check_first_page_is_locked(edit window: Window) {
+  frame = window.render()
   expect bank_lines(frame) == ["1 thimble thing", "2 slept deed used", "3 daydreamed deed"]
   expect bank_lines(frame, only_lit: true).is_empty() and frame.text().ends_with(won_foot)
   expect status(frame) == "Every flower is watered, and the ink is dry! Press Enter to go on."
-  check_locked(edit session, edit app)
+  check_locked(edit window)
 }
 
 test "undo opens a won page as it was, with its star" {
-  var (session, app) = new_game()
-  _ = press(edit session, edit app, "\r ")
-  check_first_page_is_locked(edit session, edit app)
+  var window = start(App.new(1), on_rules: true)
+  _ = window.press("\r ")
+  check_first_page_is_locked(edit window)
 
-  undone = press(edit session, edit app, "u")
-  expect selected_word(undone) == "wept"
+  undone = window.press("u")
+  expect selected(undone) == ["wept"]
   expect bank_lines(undone, only_lit: true) == ["2 slept deed +1", "3 daydreamed deed +6"]
   expect undone.text().ends_with(usual_foot) and undone.text().contains("* · ·")
 }
 
 test "a page is locked whenever it wins, after turning back to it or undoing a restart" {
-  var (session, app) = new_game()
-  second = press(edit session, edit app, "\r n")
+  var window = start(App.new(1), on_rules: true)
+  second = window.press("\r n")
   expect not bank_lines(second, only_lit: true).is_empty() and second.text().ends_with(usual_foot)
 
-  _ = press(edit session, edit app, "p")
-  check_first_page_is_locked(edit session, edit app)
-  restarted = press(edit session, edit app, "r")
-  expect selected_word(restarted) == "wept" and restarted.text().ends_with(usual_foot)
-  _ = press(edit session, edit app, "u")
-  check_first_page_is_locked(edit session, edit app)
-}
-
-// Returns the seeds of the books that these keys ask for.
-fn books_asked_for(edit session: ui.Session, edit app: App, keys: Str) -> List<u64> {
-  var seeds = List<u64>()
-  session.send_keys(keys)
-  _ = session.render((edit provider) => with ui.View = edit provider {
-    if show(edit app, _ => {}, _ => false) is some(seed) { seeds.push(seed) }
-  })
-
-  seeds
+  _ = window.press("p")
+  check_first_page_is_locked(edit window)
+  restarted = window.press("r")
+  expect selected(restarted) == ["wept"] and restarted.text().ends_with(usual_foot)
+  _ = window.press("u")
+  check_first_page_is_locked(edit window)
 }
 
 test "> and < ask for a book from a page, won or not, and do nothing on the rules" {
-  var app = sample_book(:untouched), session = ui.Session.new((78, 22))
+  var window = start(sample_book(:untouched), on_rules: true)
   (key, seed) = each((">", u64(2)), ("<", u64(0)))
-  before = copy app
-  expect books_asked_for(edit session, edit app, key).is_empty() and app == before
-  expect books_asked_for(edit session, edit app, "\r{each("", "1")}{key}") == [seed]
+  before = copy window.app
+  expect window.books_asked_for(key).is_empty() and window.app == before
+  expect window.books_asked_for("\r{each("", "1")}{key}") == [seed]
 }
 
 test "> and < do nothing in a window that's too small" {
-  var app = playing_sample_book(), session = ui.Session.new(each((77, 22), (78, 21)))
-  before = copy app
-  expect books_asked_for(edit session, edit app, "><").is_empty() and app == before
+  var window = start(sample_book(), each((77, 22), (78, 21)))
+  before = copy window.app
+  expect window.books_asked_for("><").is_empty() and window.app == before
 }
 
 test "with something to lose, > and < ask first, and only y goes on" {
-  var app = playing_sample_book(), session = ui.Session.new((78, 22))
-  screen = press(edit session, edit app, each("1", "1u", "{right}2h", "{right}2n")).runs()
-  before = copy app
+  var window = start(sample_book())
+  screen = window.press(each("1", "1u", "{right}2h", "{right}2n")).runs()
+  before = copy window.app
   (key, seed) = each((">", u64(2)), ("<", u64(0)))
   for answer in [">", "<", "q", "n", "u", "\r", "\x1b"] {
-    expect books_asked_for(edit session, edit app, key).is_empty()
-    expect status(render(edit session, edit app))
-      .starts_with("Change books and lose your progress?")
-    expect books_asked_for(edit session, edit app, answer).is_empty()
-    expect render(edit session, edit app).runs() == screen and app == before
+    expect window.books_asked_for(key).is_empty()
+    expect status(window.render()).starts_with("Change books and lose your progress?")
+    expect window.books_asked_for(answer).is_empty()
+    expect window.render().runs() == screen and window.app == before
   }
 
-  expect books_asked_for(edit session, edit app, "{key}{each("y", "Y")}") == [seed]
-  expect not session.has_quit()
+  expect window.books_asked_for("{key}{each("y", "Y")}") == [seed]
+  expect not window.has_quit()
 }
 
 test "the message about a busy book replaces only the status line, and any key takes it away" {
-  var app = playing_sample_book(), session = ui.Session.new((78, 22))
-  var lines =
-    press(edit session, edit app, each("", "1", "{right}2h")).text().lines().map(line => "{line}")
-  var told = copy app, told_session = copy session
-  told.busy_seed = u64.max_value()
+  var window = start(sample_book())
+  var lines = window.press(each("", "1", "{right}2h")).text().lines().map(line => "{line}")
+  var told = copy window
+  told.app.busy_seed = u64.max_value()
   lines[18] = "Seed 18446744073709551615 is already open in another window."
-  expect press(edit told_session, edit told, "\x1b[200~x\x1b[201~").text() == lines.join("\n")
+  expect told.press("\x1b[200~x\x1b[201~").text() == lines.join("\n")
 
-  for event in session.active_events() + [:key(:char('x'), :plain), :key(:function(1), :plain)] {
-    var usual = copy app, usual_session = copy session
-    usual_session.send_event(event)
-    var tried = copy told, tried_session = copy told_session
-    tried_session.send_event(event)
-    expect render(edit tried_session, edit tried).runs()
-      == render(edit usual_session, edit usual).runs()
-    expect tried == usual
+  for event in window.session.active_events()
+      + [:key(:char('x'), :plain), :key(:function(1), :plain)] {
+    var usual = copy window, tried = copy told
+    expect tried.send(event).runs() == usual.send(event).runs() and tried.app == usual.app
   }
 }
 
 test "the message about a busy book outlasts keys in a window that's too small" {
-  var app = playing_sample_book(), session = ui.Session.new((40, 10))
-  app.busy_seed = 2
-  _ = press(edit session, edit app, "><x")
-  session.resize((78, 22))
-  expect status(render(edit session, edit app)) == "Seed 2 is already open in another window."
+  var window = start(sample_book(), (40, 10))
+  window.app.busy_seed = 2
+  _ = window.press("><x")
+  expect status(window.resize((78, 22))) == "Seed 2 is already open in another window."
 }
 
 test "the question about changing books can be answered in a window that's too small" {
-  var app = playing_sample_book(), session = ui.Session.new((78, 22))
-  _ = press(edit session, edit app, "1>")
-  session.resize((76, 20))
-  expect render(edit session, edit app).text().starts_with("Change books and lose your progress?")
+  var window = start(sample_book())
+  _ = window.press("1>")
+  expect window.resize((76, 20)).text().starts_with("Change books and lose your progress?")
   answer = each("y", "u")
-  expect books_asked_for(edit session, edit app, answer).has(2) == (answer == "y")
-  expect render(edit session, edit app).text().contains("too small") and app.game.is_won()
+  expect window.books_asked_for(answer).has(2) == (answer == "y")
+  expect window.render().text().contains("too small") and window.app.game.is_won()
 }
