@@ -352,9 +352,26 @@ test "the whole book can be won from the keyboard" {
   }
 }
 
-type Keypress = left | right | up | down | space | undo | restart | digit(Digit)
+type Keypress =
+  | left
+  | right
+  | up
+  | down
+  | space
+  | digit(Digit)
+  | undo
+  | restart
+  | hint
+  | next
+  | previous
+  | rules
+  | quit
+
 type Digit = Int where 0 <= it <= 9
-type SmallSeed = Int where 0 <= it <= 3
+
+// These keys stay in the game, and the second kind stay on one page too.
+type GameKey = Keypress where it is not :quit
+type PageKey = Keypress where it is not (:next | :previous | :rules | :quit)
 
 table bytes_of(keypress: Keypress) -> Text {
   :left         => left
@@ -362,20 +379,26 @@ table bytes_of(keypress: Keypress) -> Text {
   :up           => up
   :down         => down
   :space        => " "
+  :digit(digit) => "{digit}"
   :undo         => "u"
   :restart      => "r"
-  :digit(digit) => "{digit}"
+  :hint         => "h"
+  :next         => "n"
+  :previous     => "p"
+  :rules        => "?"
+  :quit         => "q"
 }
+
+type SmallSeed = Int where 0 <= it <= 3
 
 test "whatever was typed, the words are the level's own, and hints still lead to a win" (
   seed: SmallSeed,
-  keypresses: [Keypress],
+  keypresses: [PageKey],
 ) {
   set_time_limit(120s)
   level = book.level(2, u64(seed))
   var window = start(book_of(level))
-  for keypress in keypresses { window.session.send_keys(bytes_of(keypress)) }
-  _ = window.render()
+  _ = window.press(keypresses.map(keypress => bytes_of(keypress)).join(""))
 
   var changed = 0
   for at, token in window.app.game.lines().join(" ").split(' ').list() {
@@ -456,16 +479,6 @@ test "no single key but Ctrl-C ends a game that has something to lose" {
   }
 }
 
-type Move = press(Keypress) | hint | next | previous | rules
-
-table keys_of(move: Move) -> Text {
-  :press(keypress) => bytes_of(keypress)
-  :hint            => "h"
-  :next            => "n"
-  :previous        => "p"
-  :rules           => "?"
-}
-
 fn would_undo(take game: Game) -> Bool {
   before = copy game.wording
   game.undo()
@@ -473,7 +486,7 @@ fn would_undo(take game: Game) -> Bool {
 }
 
 test "q asks just when there's something to lose, y quits, and any other key changes nothing" (
-  moves: [Move],
+  keypresses: [GameKey],
   width: Width,
   height: Height,
   key: Key,
@@ -481,8 +494,8 @@ test "q asks just when there's something to lose, y quits, and any other key cha
   set_time_limit(120s)
   var window = start(sample_book())
   var has_won = false, has_undo = [false; 12]
-  for move in moves {
-    _ = window.press(keys_of(move))
+  for keypress in keypresses {
+    _ = window.press(bytes_of(keypress))
     if window.app.game.is_won() { has_won = true }
     has_undo[window.app.page] = would_undo(window.app.game)
   }
@@ -570,16 +583,14 @@ const won_foot = """
 fn check_offers(frame: Frame, game: Game) {
   expect frame.text().lines()[20..].join("\n") == if game.is_won() { won_foot } else { usual_foot }
 
-  bank = game.level.puzzle.bank
-  lines = cells.of(frame)[6..18].map(row => row[side_column..].filter(cell => cell.mark != " "))
-  expect lines.any(line => line.any(cell => not cell.style.dim)) == not game.is_won()
+  expect bank_lines(frame, only_lit: true).is_empty() == game.is_won()
   if not game.is_won() { return }
 
-  expect lines[bank.size..].all(line => line.is_empty())
+  (bank, lines) = (game.level.puzzle.bank, bank_lines(frame))
+  expect lines.size == bank.size
   for choice, entry in bank {
-    note = if game.wording.has(choice) { "used" } else { "" }
-    expect lines[choice].map(cell => cell.mark).join("")
-      == "{choice + 1}{entry.word}{entry.kind.name}{note}"
+    note = if game.wording.has(choice) { " used" } else { "" }
+    expect lines[choice] == "{choice + 1} {entry.word} {entry.kind.name}{note}"
   }
 }
 
@@ -592,55 +603,50 @@ fn check_locked(edit window: Window) {
 }
 
 test "however a page came to be won, it's locked and looks it, until it stops winning" (
-  moves: [Move],
+  keypresses: [GameKey],
 ) {
   set_time_limit(120s)
   var window = start(sample_book())
   _ = window.press(each("", "1", "1r", "1n"))
-  for move in moves {
-    frame = window.press(keys_of(move))
+  for keypress in keypresses {
+    frame = window.press(bytes_of(keypress))
     if window.app.shows_rules { continue }
     check_offers(frame, window.app.game)
     if window.app.game.is_won() { check_locked(edit window) }
   }
 }
 
-type Turn = play(Move) | quit | fill_disk | free_disk
-
-// What the ticket says is kept, as far as one key can change it.
+// What a save has to keep, as far as one key can change it.
 fn kept(app: App) -> (Size, Set<Size>, Game) { (app.page, app.solved, app.game) }
 
 test "each change is saved before it shows, or else the page says so and q tries again" (
-  turns: [Turn],
+  steps: [(Keypress, Bool)],
 ) {
   set_time_limit(120s)
   var window = start(sample_book(:untouched))
   var is_behind = false, has_undo = [false; 12]
-  for turn in turns {
-    match turn {
-      :play(move) => window.session.send_keys(keys_of(move))
-      :quit => window.session.send_keys("q")
-      :fill_disk => window.is_disk_full = true
-      :free_disk => window.is_disk_full = false
-    }
+  for (keypress, is_disk_full) in steps {
+    window.is_disk_full = is_disk_full
+    _ = window.render()
+    expect window.requests.is_empty()  // Only a key makes it try the disk.
 
     before = kept(window.app)
-    frame = window.render()
+    frame = window.press(bytes_of(keypress))
     offered =
       window.requests.filter_map(request => if request is :write(saved) { saved } else { none })
-    if kept(window.app) != before or (turn is :quit and is_behind) {
+    if kept(window.app) != before or (keypress is :quit and is_behind) {
       [saved] = offered else panic("it saves once")
       expect saved.open_page == window.app.page
         and saved.pages[window.app.page].moves == window.app.game.moves
       expect every page in 0..12 { saved.pages[page].has_star == window.app.solved.has(page) }
-      is_behind = window.is_disk_full
+      is_behind = is_disk_full
     } else {
       expect offered.is_empty()
     }
 
     has_undo[window.app.page] = would_undo(window.app.game)
     if not window.app.shows_rules { expect frame.text().contains("Not saved") == is_behind }
-    if turn is :quit {
+    if keypress is :quit {
       expect asks(frame) == (is_behind and (has_undo.has(true) or not window.app.solved.is_empty()))
       expect window.has_quit() == not asks(frame)
       if window.has_quit() { return }
@@ -650,12 +656,14 @@ test "each change is saved before it shows, or else the page says so and q tries
   }
 }
 
-// Returns the lines of the bank, or just its lit ones, with single spaces.
+// Returns the bank's lines with single spaces, as far as the last that isn't blank. With
+// `only_lit`, what's dim counts as blank.
 fn bank_lines(frame: Frame, only_lit: Bool = false) -> List<Text> {
-  cells.of(frame)[6..18]
+  lines = cells.of(frame)[6..18]
     .map(row => row[side_column..].filter(cell => not (only_lit and cell.style.dim)))
     .map(row => row.map(cell => cell.mark).join("").words().list().join(" "))
-    .filter(line => not line.is_empty())
+  last = lines.find_last_where(line => not line.is_empty()) else return []
+  lines[..=last]
 }
 
 test "q quits at once if nothing was changed, or it was all undone" {
@@ -727,7 +735,7 @@ test "undo opens a won page as it was, with its star" {
 
   undone = window.press("u")
   expect selected(undone) == ["wept"]
-  expect bank_lines(undone, only_lit: true) == ["2 slept deed +1", "3 daydreamed deed +6"]
+  expect bank_lines(undone, only_lit: true) == ["", "2 slept deed +1", "3 daydreamed deed +6"]
   expect undone.text().ends_with(usual_foot) and undone.text().contains("* · ·")
 }
 
