@@ -6,6 +6,8 @@ import ./level { Level }
 import ./samples { sample_level }
 import ./screen { down, left, quit_question, right, selected, status, up }
 
+// ## Playing
+
 const ctrl_c: u8 = 3
 
 // A game in a window that needs no terminal or disk.
@@ -78,6 +80,105 @@ fn frame_after(keys: Str) -> Frame {
 
 fn screen_after(keys: Str) -> Text { frame_after(keys).text() }
 
+// Types the keys that the hints on the screen name, until the page is won.
+fn follow_hints(edit window: Window) {
+  for _ in 0..2 * window.app.game.level.puzzle.max_changes {
+    if window.app.game.is_won() { return }
+    screen = window.press("hh").text()
+    answer = screen.cut_text("Press ").1 else panic("there's no hint in {screen}")
+    _ = window.press(answer[..1])
+  }
+
+  expect window.app.game.is_won()
+}
+
+// ## Reading the screen
+
+const usual_foot = """
+  arrows choose a word   1-9 swap it   space try the next   0 put it back
+  u undo   r restart   h hint   n/p turn the page   </> book   ? rules   q quit
+  """
+
+const won_foot = """
+  This page is won. Press u or r to change its words again.
+  u undo   r restart   n/p turn the page   </> book   ? rules   q quit
+  """
+
+// Reads the question across the lines that it's wrapped to.
+fn asks(frame: Frame) -> Bool {
+  frame.text().words().list().join(" ").contains(quit_question)
+}
+
+// Returns the bank's lines with single spaces, as far as the last that isn't blank. With
+// `only_lit`, what's dim counts as blank.
+fn bank_lines(frame: Frame, only_lit: Bool = false) -> List<Text> {
+  lines = cells.of(frame)[6..18]
+    .map(row => row[side_column..].filter(cell => not (only_lit and cell.style.dim)))
+    .map(row => row.map(cell => cell.mark).join("").words().list().join(" "))
+  last = lines.find_last_where(line => not line.is_empty()) else return []
+  lines[..=last]
+}
+
+// In a window of 78 by 22, a page offers edits exactly while it isn't won.
+fn check_offers(frame: Frame, game: Game) {
+  expect frame.text().lines()[20..].join("\n") == if game.is_won() { won_foot } else { usual_foot }
+
+  expect bank_lines(frame, only_lit: true).is_empty() == game.is_won()
+  if not game.is_won() { return }
+
+  (bank, lines) = (game.level.puzzle.bank, bank_lines(frame))
+  expect lines.size == bank.size
+  for choice, entry in bank {
+    note = if game.wording.has(choice) { " used" } else { "" }
+    expect lines[choice] == "{choice + 1} {entry.word} {entry.kind.name}{note}"
+  }
+}
+
+// ## Generated inputs
+
+type Keypress =
+  | left
+  | right
+  | up
+  | down
+  | space
+  | digit(Digit)
+  | undo
+  | restart
+  | hint
+  | next
+  | previous
+  | rules
+  | quit
+
+type Digit = Int where 0 <= it <= 9
+
+// These keys stay in the game, and the second kind stay on one page too.
+type GameKey = Keypress where it is not :quit
+type PageKey = Keypress where it is not (:next | :previous | :rules | :quit)
+
+table bytes_of(keypress: Keypress) -> Text {
+  :left         => left
+  :right        => right
+  :up           => up
+  :down         => down
+  :space        => " "
+  :digit(digit) => "{digit}"
+  :undo         => "u"
+  :restart      => "r"
+  :hint         => "h"
+  :next         => "n"
+  :previous     => "p"
+  :rules        => "?"
+  :quit         => "q"
+}
+
+// These are on both sides of the smallest window that the game fits in.
+type Width = Int where 76 <= it <= 79
+type Height = Int where 20 <= it <= 23
+
+// ## A page
+
 test "the whole screen, with a changed word selected" {
   expect screen_after("{right}2").lines() == [
     "",
@@ -106,6 +207,97 @@ test "the whole screen, with a changed word selected" {
   ]
 }
 
+test "only the bank words that fit the selected word are lit" {
+  (keys, unlit) = each(("", "2 wren 3 badger"), (right, "1 plump"))
+  faint = cells.styled(frame_after(keys), style => style.dim).filter(line => line[0].is_digit())
+  expect faint.map(line => "{line[..13].trim()}").join(" ") == unlit
+}
+
+test "the bank shows what each word that fits would add" {
+  screen = screen_after(right)
+  expect screen.contains("2 wren       creature +1") and screen.contains("3 badger     creature +3")
+  expect not screen.contains("quality  +") and screen.contains("0 of 2 used")
+}
+
+test "the status says why a paragraph hasn't won" {
+  expect screen_after("").contains("Flowers watered: 0 of 1. Rain is getting in the ink!")
+  expect screen_after("{right}2").contains("Flowers watered: 1 of 1. Rain is getting in the ink!")
+}
+
+test "the rain keeps falling with no keys pressed" {
+  var window = start(sample_book(), (80, 24))
+  before = window.render().text()
+  expect window.session.next_timeout() == beat_time
+  window.session.advance(beat_time)
+  expect window.render().text() != before
+}
+
+test "a page keeps its star after a restart" {
+  expect screen_after("1r").lines()[1].contains("* · ·")
+}
+
+test "the heading stars the pages that were won, and highlights the one that's open" {
+  var window = start(book_of(sample_level()))
+  _ = window.press("nn")
+  follow_hints(edit window)
+  marks = cells.of(window.press("n"))[0][side_column..]
+  expect marks.map(cell => cell.mark).join("").trim() == "· · * · · · · · · · · ·"
+  expect marks.find_where(cell => cell.style.reverse) == 6
+}
+
+test "the line under the title has the seed" {
+  seed = each(u64(0), u64(7), u64.max_value())
+  var window = start(App.starting_with(sample_level(), seed, :untouched), on_rules: true)
+  expect window.press("\r").text().lines()[1] == "Seed {seed}" and window.requests.is_empty()
+}
+
+test "the reason that a game isn't saved follows its seed, and fits after the longest" {
+  trouble = each(Trouble.all)
+  saving = each(Saving.off(trouble), :failed(trouble), :blocked(trouble))
+  var window = start(App.starting_with(sample_level(), u64.max_value(), saving), on_rules: true)
+  expect window.press("\r").text().lines()[1]
+    == "Seed 18446744073709551615   Not saved: {trouble.reason}"
+}
+
+// The status line counts what the picture shows, and nothing is cut off or drawn over.
+fn check_screen(screen: Text, app: App) {
+  puzzle = app.game.level.puzzle
+  picture = scene.draw(app.game, app.selected, 0).text()
+  expect picture.lines().all(line => screen.contains(line))
+  for choice, entry in puzzle.bank { expect screen.contains("{choice + 1} {entry.word} ") }
+  expect screen.contains("put back")
+    == (app.game.wording[app.selected] is not none and not app.game.is_won())
+
+  used = app.game.wording.count(choice => choice is not none)
+  expect screen.contains("{used} of {puzzle.max_changes} used")
+  expect screen.contains("Every flower is watered") == app.game.is_won()
+  if not app.game.is_won() {
+    ink = if picture.contains("*.*") { "Rain is getting in the ink!" } else { "The ink is dry." }
+    watered = picture.count("(@)")
+    expect screen.contains("Flowers watered: {watered} of {picture.count("▜█▛")}. {ink}")
+  }
+}
+
+test "the bank and the status agree with the picture, on every page" {
+  set_time_limit(120s)
+  var window = start(book_of(book.level(each(0..12), 1)))
+  for _ in 0..12 {
+    screen = window.press("{right} ").text()
+    if window.app.notice is none {
+      check_screen(screen, window.app)
+    } else {
+      window.session.send_keys("r")
+    }
+  }
+
+  follow_hints(edit window)
+  won = window.render()
+  check_screen(won.text(), window.app)
+  check_offers(won, window.app.game)
+}
+
+// ## A page's keys
+
 // Returns the word that's highlighted after these keys. The heading's mark comes before it.
 fn selected_after(keys: Str) -> Text {
   [_, word] = cells.styled(frame_after(keys), style => style.reverse) else panic("it has one word")
@@ -132,23 +324,11 @@ test "the arrows follow the lines as they're wrapped now" {
   expect selected_after("{right}3{down}2{up}") == "shy"
 }
 
-test "only the bank words that fit the selected word are lit" {
-  (keys, unlit) = each(("", "2 wren 3 badger"), (right, "1 plump"))
-  faint = cells.styled(frame_after(keys), style => style.dim).filter(line => line[0].is_digit())
-  expect faint.map(line => "{line[..13].trim()}").join(" ") == unlit
-}
-
 test "u takes back one change, r all of them, and 0 just the selected word's" {
   both = "{right}3{right}2"
   expect screen_after("{both}u") == screen_after("{right}3{right}")
   expect screen_after("{both}r") == screen_after("{right}{right}")
   expect screen_after("{both}{left}0") == screen_after("{left}2{left}")
-}
-
-test "the bank shows what each word that fits would add" {
-  screen = screen_after(right)
-  expect screen.contains("2 wren       creature +1") and screen.contains("3 badger     creature +3")
-  expect not screen.contains("quality  +") and screen.contains("0 of 2 used")
 }
 
 test "a digit or the space bar swaps a word, which can be taken back in four ways" {
@@ -201,10 +381,128 @@ test "typing letters or spaces of one's own changes nothing" {
   expect screen_after("abc\t\x1b[200~big  dog\x1b[201~") == screen_after("")
 }
 
+test "Enter goes on only after a win, and a page is found as it was left" {
+  expect screen_after("\r") == screen_after("")
+  expect screen_after("1\r").contains("Page 2: The Fork")
+  expect screen_after("{right}2np{right}") == screen_after("{right}2")
+  expect screen_after("p").contains("Page 12: Clearing") and screen_after("pn") == screen_after("")
+}
+
+test "a hint selects a word, and a second says what to put there" {
+  expect screen_after("{right}h").contains("doesn't have \"shy\" here")
+  expect screen_after("{right}hh").contains("Press 1 for \"plump\".")
+  expect screen_after("{right}2hh").contains("Press 0 for \"owl\".")
+  expect screen_after("1h") == screen_after("1")
+}
+
+test "the whole book can be won from the keyboard" {
+  set_time_limit(120s)
+  var window = start(book_of(book.level(0, 1)))
+  for page in 0..12 {
+    expect window.app.page == page and not window.app.game.is_won()
+    follow_hints(edit window)
+    expect window.press("\r").text().contains("The End.") == (page == 11)
+  }
+}
+
+type SmallSeed = Int where 0 <= it <= 3
+
+test "whatever was typed, the words are the level's own, and hints still lead to a win" (
+  seed: SmallSeed,
+  keypresses: [PageKey],
+) {
+  set_time_limit(120s)
+  level = book.level(2, u64(seed))
+  var window = start(book_of(level))
+  _ = window.press(keypresses.map(keypress => bytes_of(keypress)).join(""))
+
+  var changed = 0
+  for at, token in window.app.game.lines().join(" ").split(' ').list() {
+    slot = level.puzzle.slots[at]
+    word = token.trim_suffix(slot.punctuation)
+    if word == slot.word { continue }
+    changed += 1
+    expect level.puzzle.bank.any(entry => entry.word == word)
+  }
+
+  expect changed <= level.puzzle.max_changes
+  follow_hints(edit window)
+}
+
+// ## A page that's won
+
+fn check_locked(edit window: Window) {
+  screen = window.render().runs()
+  before = copy window.app
+  for keys in [left, right, up, down, "1", "2", "3", "9", " ", "0", "\x7f", "\x08", "h"] {
+    expect window.press(keys).runs() == screen and window.app == before
+  }
+}
+
+fn check_first_page_is_locked(edit window: Window) {
+  frame = window.render()
+  expect bank_lines(frame) == ["1 thimble thing", "2 slept deed used", "3 daydreamed deed"]
+  expect bank_lines(frame, only_lit: true).is_empty() and frame.text().ends_with(won_foot)
+  expect status(frame) == "Every flower is watered, and the ink is dry! Press Enter to go on."
+  check_locked(edit window)
+}
+
 test "a win is announced, and further swaps can't spoil it" {
   expect screen_after("1").contains("Every flower is watered")
   expect screen_after("1 0") == screen_after("1")
   expect screen_after("1r").lines()[2..] == screen_after("").lines()[2..]  // Below the heading.
+}
+
+test "a won page doesn't light words that can't be swapped in" {
+  var window = start(App.new(1), on_rules: true)
+  won = window.press("\r ")
+  expect not won.text().contains("+5") and not won.text().contains("put back")
+  expect window.press(right).runs() == won.runs()
+}
+
+test "undo opens a won page as it was, with its star" {
+  var window = start(App.new(1), on_rules: true)
+  _ = window.press("\r ")
+  check_first_page_is_locked(edit window)
+
+  undone = window.press("u")
+  expect selected(undone) == ["wept"]
+  expect bank_lines(undone, only_lit: true) == ["", "2 slept deed +1", "3 daydreamed deed +6"]
+  expect undone.text().ends_with(usual_foot) and undone.text().contains("* · ·")
+}
+
+test "a page is locked whenever it wins, after turning back to it or undoing a restart" {
+  var window = start(App.new(1), on_rules: true)
+  second = window.press("\r n")
+  expect not bank_lines(second, only_lit: true).is_empty() and second.text().ends_with(usual_foot)
+
+  _ = window.press("p")
+  check_first_page_is_locked(edit window)
+  restarted = window.press("r")
+  expect selected(restarted) == ["wept"] and restarted.text().ends_with(usual_foot)
+  _ = window.press("u")
+  check_first_page_is_locked(edit window)
+}
+
+test "however a page came to be won, it's locked and looks it, until it stops winning" (
+  keypresses: [GameKey],
+) {
+  set_time_limit(120s)
+  var window = start(sample_book())
+  _ = window.press(each("", "1", "1r", "1n"))
+  for keypress in keypresses {
+    frame = window.press(bytes_of(keypress))
+    if window.app.shows_rules { continue }
+    check_offers(frame, window.app.game)
+    if window.app.game.is_won() { check_locked(edit window) }
+  }
+}
+
+// ## The rules, and a window that's too small
+
+test "the rules take no edits, and closing them does nothing else" {
+  expect screen_after("?").contains("left at a fork")
+  expect screen_after("?1n{each("\r", " ", "?", "\x1b")}") == screen_after("")
 }
 
 test "a screen of any size can be drawn" (width: u8, height: u8) {
@@ -239,184 +537,6 @@ test "keys stop as the window shrinks, and work again as soon as it grows" {
   expect window.session.next_timeout() == beat_time
 }
 
-test "the status says why a paragraph hasn't won" {
-  expect screen_after("").contains("Flowers watered: 0 of 1. Rain is getting in the ink!")
-  expect screen_after("{right}2").contains("Flowers watered: 1 of 1. Rain is getting in the ink!")
-}
-
-test "the rain keeps falling with no keys pressed" {
-  var window = start(sample_book(), (80, 24))
-  before = window.render().text()
-  expect window.session.next_timeout() == beat_time
-  window.session.advance(beat_time)
-  expect window.render().text() != before
-}
-
-test "Enter goes on only after a win, and a page is found as it was left" {
-  expect screen_after("\r") == screen_after("")
-  expect screen_after("1\r").contains("Page 2: The Fork")
-  expect screen_after("{right}2np{right}") == screen_after("{right}2")
-  expect screen_after("p").contains("Page 12: Clearing") and screen_after("pn") == screen_after("")
-}
-
-test "a page keeps its star after a restart" {
-  expect screen_after("1r").lines()[1].contains("* · ·")
-}
-
-test "the heading stars the pages that were won, and highlights the one that's open" {
-  var window = start(book_of(sample_level()))
-  _ = window.press("nn")
-  follow_hints(edit window)
-  marks = cells.of(window.press("n"))[0][side_column..]
-  expect marks.map(cell => cell.mark).join("").trim() == "· · * · · · · · · · · ·"
-  expect marks.find_where(cell => cell.style.reverse) == 6
-}
-
-test "the line under the title has the seed" {
-  seed = each(u64(0), u64(7), u64.max_value())
-  var window = start(App.starting_with(sample_level(), seed, :untouched), on_rules: true)
-  expect window.press("\r").text().lines()[1] == "Seed {seed}" and window.requests.is_empty()
-}
-
-test "the reason that a game isn't saved follows its seed, and fits after the longest" {
-  trouble = each(Trouble.all)
-  saving = each(Saving.off(trouble), :failed(trouble), :blocked(trouble))
-  var window = start(App.starting_with(sample_level(), u64.max_value(), saving), on_rules: true)
-  expect window.press("\r").text().lines()[1]
-    == "Seed 18446744073709551615   Not saved: {trouble.reason}"
-}
-
-test "a hint selects a word, and a second says what to put there" {
-  expect screen_after("{right}h").contains("doesn't have \"shy\" here")
-  expect screen_after("{right}hh").contains("Press 1 for \"plump\".")
-  expect screen_after("{right}2hh").contains("Press 0 for \"owl\".")
-  expect screen_after("1h") == screen_after("1")
-}
-
-// Types the keys that the hints on the screen name, until the page is won.
-fn follow_hints(edit window: Window) {
-  for _ in 0..2 * window.app.game.level.puzzle.max_changes {
-    if window.app.game.is_won() { return }
-    screen = window.press("hh").text()
-    answer = screen.cut_text("Press ").1 else panic("there's no hint in {screen}")
-    _ = window.press(answer[..1])
-  }
-
-  expect window.app.game.is_won()
-}
-
-// The status line counts what the picture shows, and nothing is cut off or drawn over.
-fn check_screen(screen: Text, app: App) {
-  puzzle = app.game.level.puzzle
-  picture = scene.draw(app.game, app.selected, 0).text()
-  expect picture.lines().all(line => screen.contains(line))
-  for choice, entry in puzzle.bank { expect screen.contains("{choice + 1} {entry.word} ") }
-  expect screen.contains("put back")
-    == (app.game.wording[app.selected] is not none and not app.game.is_won())
-
-  used = app.game.wording.count(choice => choice is not none)
-  expect screen.contains("{used} of {puzzle.max_changes} used")
-  expect screen.contains("Every flower is watered") == app.game.is_won()
-  if not app.game.is_won() {
-    ink = if picture.contains("*.*") { "Rain is getting in the ink!" } else { "The ink is dry." }
-    watered = picture.count("(@)")
-    expect screen.contains("Flowers watered: {watered} of {picture.count("▜█▛")}. {ink}")
-  }
-}
-
-test "the bank and the status agree with the picture, on every page" {
-  set_time_limit(120s)
-  var window = start(book_of(book.level(each(0..12), 1)))
-  for _ in 0..12 {
-    screen = window.press("{right} ").text()
-    if window.app.notice is none {
-      check_screen(screen, window.app)
-    } else {
-      window.session.send_keys("r")
-    }
-  }
-
-  follow_hints(edit window)
-  won = window.render()
-  check_screen(won.text(), window.app)
-  check_offers(won, window.app.game)
-}
-
-test "the whole book can be won from the keyboard" {
-  set_time_limit(120s)
-  var window = start(book_of(book.level(0, 1)))
-  for page in 0..12 {
-    expect window.app.page == page and not window.app.game.is_won()
-    follow_hints(edit window)
-    expect window.press("\r").text().contains("The End.") == (page == 11)
-  }
-}
-
-type Keypress =
-  | left
-  | right
-  | up
-  | down
-  | space
-  | digit(Digit)
-  | undo
-  | restart
-  | hint
-  | next
-  | previous
-  | rules
-  | quit
-
-type Digit = Int where 0 <= it <= 9
-
-// These keys stay in the game, and the second kind stay on one page too.
-type GameKey = Keypress where it is not :quit
-type PageKey = Keypress where it is not (:next | :previous | :rules | :quit)
-
-table bytes_of(keypress: Keypress) -> Text {
-  :left         => left
-  :right        => right
-  :up           => up
-  :down         => down
-  :space        => " "
-  :digit(digit) => "{digit}"
-  :undo         => "u"
-  :restart      => "r"
-  :hint         => "h"
-  :next         => "n"
-  :previous     => "p"
-  :rules        => "?"
-  :quit         => "q"
-}
-
-type SmallSeed = Int where 0 <= it <= 3
-
-test "whatever was typed, the words are the level's own, and hints still lead to a win" (
-  seed: SmallSeed,
-  keypresses: [PageKey],
-) {
-  set_time_limit(120s)
-  level = book.level(2, u64(seed))
-  var window = start(book_of(level))
-  _ = window.press(keypresses.map(keypress => bytes_of(keypress)).join(""))
-
-  var changed = 0
-  for at, token in window.app.game.lines().join(" ").split(' ').list() {
-    slot = level.puzzle.slots[at]
-    word = token.trim_suffix(slot.punctuation)
-    if word == slot.word { continue }
-    changed += 1
-    expect level.puzzle.bank.any(entry => entry.word == word)
-  }
-
-  expect changed <= level.puzzle.max_changes
-  follow_hints(edit window)
-}
-
-// These are on both sides of the smallest window that the game fits in.
-type Width = Int where 76 <= it <= 79
-type Height = Int where 20 <= it <= 23
-
 // The keys come from the view itself, so one that's added later is tried too.
 test "a key acts only on what the player can see" (steps: [(Width, Height, u8)]) {
   set_time_limit(120s)
@@ -441,10 +561,7 @@ test "a key acts only on what the player can see" (steps: [(Width, Height, u8)])
   }
 }
 
-test "the rules take no edits, and closing them does nothing else" {
-  expect screen_after("?").contains("left at a fork")
-  expect screen_after("?1n{each("\r", " ", "?", "\x1b")}") == screen_after("")
-}
+// ## Quitting and saving
 
 test "q quits from the rules or a page, and q and then y from a win" {
   var window = start(sample_book(), (80, 24))
@@ -455,9 +572,40 @@ test "q quits from the rules or a page, and q and then y from a win" {
   expect window.has_quit()
 }
 
-// Reads the question across the lines that it's wrapped to.
-fn asks(frame: Frame) -> Bool {
-  frame.text().words().list().join(" ").contains(quit_question)
+test "q quits at once if nothing was changed, or it was all undone" {
+  var window = start(App.new(1), on_rules: true)
+  _ = window.press(each("\r{right}hn", "\r{right}1u"))
+  expect not window.has_quit()
+  _ = window.press("q")
+  expect window.has_quit()
+}
+
+test "a swap is worth a question, and 0 or q only takes that away" {
+  var window = start(App.new(1), on_rules: true)
+  asked = window.press("\r{right}1q")
+  expect status(asked) == quit_question and selected(asked) == ["thimble"]
+
+  for keys in ["0", "qq"] {
+    stayed = window.press(keys)
+    expect status(stayed) == "Flowers watered: 1 of 1. Rain is getting in the ink!"
+    expect selected(stayed) == ["thimble"] and not window.has_quit()
+  }
+
+  _ = window.press("qy")
+  expect window.has_quit()
+}
+
+test "an undo on another page is worth a question" {
+  var window = start(App.new(1), on_rules: true)
+  asked = window.press("\r{right}1rnq")
+  expect asks(asked) and asked.text().starts_with("Page 2:")
+  stayed = window.press("n")
+  expect not asks(stayed) and stayed.text().starts_with("Page 2:")
+}
+
+test "a star alone is worth a question" {
+  var window = start(App.new(1), on_rules: true)
+  expect asks(window.press("\r uq")) and not window.app.game.can_undo()
 }
 
 // The keys are each one that the view listens for, and each that a terminal sends as one byte.
@@ -536,6 +684,14 @@ test "neither a paste nor Ctrl-Z is an answer" {
   expect screen_after("1q{keys}") == screen_after("1q")
 }
 
+test "Enter takes the question away, and leaves the rules up" {
+  var window = start(App.new(1), on_rules: true)
+  expect asks(window.press("\r ?q"))
+  stayed = window.press("\r")
+  expect not asks(stayed) and stayed.text().contains("Printers")
+  expect stayed.text().ends_with("Press Enter to play, or q to quit.")
+}
+
 test "the question replaces only the status line, or the last line of the rules" {
   (keys, row) = each(("{right}2", 19), ("{right}2hh", 19), ("1", 19), ("1?", 22))
   var lines = screen_after(keys).lines().map(line => "{line}")
@@ -562,58 +718,14 @@ test "a tiny window shows the start of the question" {
   expect window.press("q").text() == "Quit and\nlose your\nprogress?…"
 }
 
-test "a won page doesn't light words that can't be swapped in" {
+test "a question that's asked in a small window is still up in a large one" {
   var window = start(App.new(1), on_rules: true)
-  won = window.press("\r ")
-  expect not won.text().contains("+5") and not won.text().contains("put back")
-  expect window.press(right).runs() == won.runs()
-}
-
-const usual_foot = """
-  arrows choose a word   1-9 swap it   space try the next   0 put it back
-  u undo   r restart   h hint   n/p turn the page   </> book   ? rules   q quit
-  """
-
-const won_foot = """
-  This page is won. Press u or r to change its words again.
-  u undo   r restart   n/p turn the page   </> book   ? rules   q quit
-  """
-
-// In a window of 78 by 22, a page offers edits exactly while it isn't won.
-fn check_offers(frame: Frame, game: Game) {
-  expect frame.text().lines()[20..].join("\n") == if game.is_won() { won_foot } else { usual_foot }
-
-  expect bank_lines(frame, only_lit: true).is_empty() == game.is_won()
-  if not game.is_won() { return }
-
-  (bank, lines) = (game.level.puzzle.bank, bank_lines(frame))
-  expect lines.size == bank.size
-  for choice, entry in bank {
-    note = if game.wording.has(choice) { " used" } else { "" }
-    expect lines[choice] == "{choice + 1} {entry.word} {entry.kind.name}{note}"
-  }
-}
-
-fn check_locked(edit window: Window) {
-  screen = window.render().runs()
-  before = copy window.app
-  for keys in [left, right, up, down, "1", "2", "3", "9", " ", "0", "\x7f", "\x08", "h"] {
-    expect window.press(keys).runs() == screen and window.app == before
-  }
-}
-
-test "however a page came to be won, it's locked and looks it, until it stops winning" (
-  keypresses: [GameKey],
-) {
-  set_time_limit(120s)
-  var window = start(sample_book())
-  _ = window.press(each("", "1", "1r", "1n"))
-  for keypress in keypresses {
-    frame = window.press(bytes_of(keypress))
-    if window.app.shows_rules { continue }
-    check_offers(frame, window.app.game)
-    if window.app.game.is_won() { check_locked(edit window) }
-  }
+  _ = window.press("\r ")
+  window.session.resize((40, 10))
+  expect asks(window.press("q"))
+  expect status(window.resize((78, 22))) == quit_question
+  stayed = window.press("u").text()
+  expect stayed.contains("Every flower is watered") and stayed.contains("slept│under")
 }
 
 // What a save has to keep, as far as one key can change it.
@@ -656,101 +768,7 @@ test "each change is saved before it shows, or else the page says so and q tries
   }
 }
 
-// Returns the bank's lines with single spaces, as far as the last that isn't blank. With
-// `only_lit`, what's dim counts as blank.
-fn bank_lines(frame: Frame, only_lit: Bool = false) -> List<Text> {
-  lines = cells.of(frame)[6..18]
-    .map(row => row[side_column..].filter(cell => not (only_lit and cell.style.dim)))
-    .map(row => row.map(cell => cell.mark).join("").words().list().join(" "))
-  last = lines.find_last_where(line => not line.is_empty()) else return []
-  lines[..=last]
-}
-
-test "q quits at once if nothing was changed, or it was all undone" {
-  var window = start(App.new(1), on_rules: true)
-  _ = window.press(each("\r{right}hn", "\r{right}1u"))
-  expect not window.has_quit()
-  _ = window.press("q")
-  expect window.has_quit()
-}
-
-test "a swap is worth a question, and 0 or q only takes that away" {
-  var window = start(App.new(1), on_rules: true)
-  asked = window.press("\r{right}1q")
-  expect status(asked) == quit_question and selected(asked) == ["thimble"]
-
-  for keys in ["0", "qq"] {
-    stayed = window.press(keys)
-    expect status(stayed) == "Flowers watered: 1 of 1. Rain is getting in the ink!"
-    expect selected(stayed) == ["thimble"] and not window.has_quit()
-  }
-
-  _ = window.press("qy")
-  expect window.has_quit()
-}
-
-test "an undo on another page is worth a question" {
-  var window = start(App.new(1), on_rules: true)
-  asked = window.press("\r{right}1rnq")
-  expect asks(asked) and asked.text().starts_with("Page 2:")
-  stayed = window.press("n")
-  expect not asks(stayed) and stayed.text().starts_with("Page 2:")
-}
-
-test "a star alone is worth a question" {
-  var window = start(App.new(1), on_rules: true)
-  expect asks(window.press("\r uq")) and not window.app.game.can_undo()
-}
-
-test "Enter takes the question away, and leaves the rules up" {
-  var window = start(App.new(1), on_rules: true)
-  expect asks(window.press("\r ?q"))
-  stayed = window.press("\r")
-  expect not asks(stayed) and stayed.text().contains("Printers")
-  expect stayed.text().ends_with("Press Enter to play, or q to quit.")
-}
-
-test "a question that's asked in a small window is still up in a large one" {
-  var window = start(App.new(1), on_rules: true)
-  _ = window.press("\r ")
-  window.session.resize((40, 10))
-  expect asks(window.press("q"))
-  expect status(window.resize((78, 22))) == quit_question
-  stayed = window.press("u").text()
-  expect stayed.contains("Every flower is watered") and stayed.contains("slept│under")
-}
-
-fn check_first_page_is_locked(edit window: Window) {
-  frame = window.render()
-  expect bank_lines(frame) == ["1 thimble thing", "2 slept deed used", "3 daydreamed deed"]
-  expect bank_lines(frame, only_lit: true).is_empty() and frame.text().ends_with(won_foot)
-  expect status(frame) == "Every flower is watered, and the ink is dry! Press Enter to go on."
-  check_locked(edit window)
-}
-
-test "undo opens a won page as it was, with its star" {
-  var window = start(App.new(1), on_rules: true)
-  _ = window.press("\r ")
-  check_first_page_is_locked(edit window)
-
-  undone = window.press("u")
-  expect selected(undone) == ["wept"]
-  expect bank_lines(undone, only_lit: true) == ["", "2 slept deed +1", "3 daydreamed deed +6"]
-  expect undone.text().ends_with(usual_foot) and undone.text().contains("* · ·")
-}
-
-test "a page is locked whenever it wins, after turning back to it or undoing a restart" {
-  var window = start(App.new(1), on_rules: true)
-  second = window.press("\r n")
-  expect not bank_lines(second, only_lit: true).is_empty() and second.text().ends_with(usual_foot)
-
-  _ = window.press("p")
-  check_first_page_is_locked(edit window)
-  restarted = window.press("r")
-  expect selected(restarted) == ["wept"] and restarted.text().ends_with(usual_foot)
-  _ = window.press("u")
-  check_first_page_is_locked(edit window)
-}
+// ## Changing books
 
 test "> and < ask for a book from a page, won or not, and do nothing on the rules" {
   var window = start(sample_book(:untouched), on_rules: true)
@@ -782,6 +800,15 @@ test "with something to lose, > and < ask first, and only y goes on" {
   expect not window.has_quit()
 }
 
+test "the question about changing books can be answered in a window that's too small" {
+  var window = start(sample_book())
+  _ = window.press("1>")
+  expect window.resize((76, 20)).text().starts_with("Change books and lose your progress?")
+  answer = each("y", "u")
+  expect window.books_asked_for(answer).has(2) == (answer == "y")
+  expect window.render().text().contains("too small") and window.app.game.is_won()
+}
+
 test "the message about a busy book replaces only the status line, and any key takes it away" {
   var window = start(sample_book())
   var lines = window.press(each("", "1", "{right}2h")).text().lines().map(line => "{line}")
@@ -802,13 +829,4 @@ test "the message about a busy book outlasts keys in a window that's too small" 
   window.app.busy_seed = 2
   _ = window.press("><x")
   expect status(window.resize((78, 22))) == "Seed 2 is already open in another window."
-}
-
-test "the question about changing books can be answered in a window that's too small" {
-  var window = start(sample_book())
-  _ = window.press("1>")
-  expect window.resize((76, 20)).text().starts_with("Change books and lose your progress?")
-  answer = each("y", "u")
-  expect window.books_asked_for(answer).has(2) == (answer == "y")
-  expect window.render().text().contains("too small") and window.app.game.is_won()
 }
