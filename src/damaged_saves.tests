@@ -79,7 +79,7 @@ test "the message about a damaged save stays until a move, an edit or a turn" wi
   })
 }
 
-test "with no terminal to say so on, a damaged save stays where it is" with scenarios {
+test "a run with no terminal leaves a damaged save where it is" with scenarios {
   on_machine(() => {
     overwrite_save(1, "")
     expect run_command("").exit_code == 1

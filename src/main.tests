@@ -1,5 +1,5 @@
 // These tests run the real main on a fake terminal. Time is simulated, so waiting takes no time.
-// There's no folder for saves, so each game is "Not saved". storage.tests has the ones that are.
+// There's no folder for saves, so each game is "Not saved". For a disk, use machine.tests.
 import sockets { FakeSignals }
 import system { FakeEnv, FakeLog, FakeStdin, FakeStdout }
 import unix { FakeTerminal }

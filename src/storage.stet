@@ -34,6 +34,7 @@ fn record_last_seed(folder: Path, seed: u64) {
 
 // The book that this window has gone to, and the lock that keeps other windows out of it. It's
 // behind a port because term_ui copies the game's state for each event, and a lock can't be copied.
+// It has a seed of its own because a panic takes that state back, and doesn't take back the lock.
 pub shared port Hold = HeldBook { move_to, seed, has_lock }
 
 // There's room for only one lock, so to go to a book is to free the last. A book that can't be
@@ -166,7 +167,8 @@ pub fn SaveFile.check(self) -> List<u8>? {
   found
 }
 
-// If this fails, or the game is killed in the middle of it, the file is still a whole save.
+// Saves the book, and records it as the last. If this fails, or the game is killed in the middle of
+// it, the file is still a whole save.
 pub fn SaveFile.write(edit self, saved: Save) {
   // Once a save is written, no earlier one passes for the game's own.
   claim if succeeds {

@@ -272,7 +272,7 @@ test "with no folder to use, the game plays, says that it isn't saved, and asks 
   })
 }
 
-test "a save that can't be read is left alone for the whole run" with scenarios {
+test "a save that can't be read is left alone for as long as its book stays open" with scenarios {
   on_machine(() => {
     finish(start(), "\r q")
     before = save_of(1)

@@ -23,7 +23,6 @@ fn Window.open() -> Window {
     settings: [exec.EnvVar { name: "XDG_STATE_HOME", value: "state" }],
   }
 
-  // To pass arguments, write "{program} ARG" in place of `program`.
   :started(child) = exec.start(program, options) else panic("it didn't start")
   Window { child, screen: tui.Pane.new(80, 24, 0) }
 }
