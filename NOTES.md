@@ -46,8 +46,9 @@ Keys and questions
 - Ctrl-C and signals end the game without asking, even while a question is up.
 
 Opening a book
-- The rules show first only if the run's first book has no save, or none that can be read. A book that
-  `>` or `<` opens is otherwise as `--seed` would open it at that moment.
+- The run's first book opens on the rules if it has no save, or if it opens as "Not saved". Any other
+  book skips them, even if its save is damaged. Apart from that, a book that `>` or `<` opens is as
+  `--seed` would open it at that moment.
 - Without `--seed`, the book that was saved last opens, even if its file has been deleted. If it's open
   in another window, the game says so, and doesn't pick another. Opening a book doesn't make it the
   last that was saved.

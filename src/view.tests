@@ -207,6 +207,15 @@ test "the whole screen, with a changed word selected" {
   ]
 }
 
+const readme: Str = embed "../README.md"
+
+test "the README's first page is won as it says, and looks like its picture" {
+  var window = start(App.new(1, :untouched), on_rules: true)
+  expect selected(window.press("\r")) == ["wept"]
+  picture = window.press(" ").text().lines()[..14].join("\n")
+  expect readme.contains("```\n{picture}\n```")
+}
+
 test "only the bank words that fit the selected word are lit" {
   (keys, unlit) = each(("", "2 wren 3 badger"), (right, "1 plump"))
   faint = cells.styled(frame_after(keys), style => style.dim).filter(line => line[0].is_digit())
