@@ -14,9 +14,9 @@
    stay changes nothing. I have something to lose only while the game is "Not saved", and I have a
    star or any page has something to undo. So q, `>` and `<` never leave a star or an undo step
    unsaved without asking, unless I deleted the save.
-8. However the game ends, a book reopens exactly as it stood at one moment, no earlier than its last
-   page without "Not saved", unless its save has been deleted or replaced since. A save has only
-   moves, so this needs every seed to keep its puzzles from one version to the next.
+8. However the game ends, a book reopens exactly as it stood at one moment, no earlier than the last
+   screen that showed a page without "Not saved", unless its save has been deleted or replaced since.
+   A save has only moves, so every seed has to keep its puzzles from one version to the next.
 9. The game never replaces a save unless it's what the game last read or wrote there, or has since
    tried to write. A damaged one is kept unchanged.
 10. Every puzzle, word, star and undo step that I see belongs to the seed under the title, and my
